@@ -1,3 +1,34 @@
 import time { Date }
+import ./events { Event, Line }
+import ./terms { Plan }
+
+pub const basic = Plan { name: "basic", cents: 1000 }
+pub const with_trial = Plan { name: "taster", cents: 1200, trial_days: 14 }
+pub const yearly = Plan { name: "yearly", cents: 10_000, months: 12 }
 
 pub fn date(text: Str) -> Date { Date.parse(text) else panic("{text} isn't a date") }
+
+// Writes an event and all that it caused on one line.
+pub fn describe(event: Event) -> Text {
+  cause = match event.cause {
+    :action(:sign_up(_)) => "sign_up"
+    :action(action) => "{action}"
+    :timer(timer) => "{timer}"
+  }
+
+  var parts: List<Text> = ["{event.date} {cause}"]
+  if event.billing.issued is some(invoice) {
+    parts.push("#{invoice.number} {describe_line(invoice.charge)}")
+  }
+
+  if event.billing.payment is some(payment) {
+    parts.push("{if payment.is_paid { "paid" } else { "declined" }} {payment.cents}")
+  }
+
+  if event.access is some(change) { parts.push("watch {change.to else "nothing"}") }
+  parts.join(", ")
+}
+
+fn describe_line(line: Line) -> Text {
+  "{line.plan} {line.days.from}..{line.days.until} {line.cents}"
+}

@@ -1,0 +1,42 @@
+// What can happen to a customer, and what a billing system should do about it.
+
+import time { Date }
+import ./calendar { Cents, Period }
+import ./terms { Plan }
+
+// What a customer does. A test passes these on to the real system.
+pub type Action = sign_up(Plan) | cancel | resume
+
+// What falls due as time passes. The real system has to notice these by itself.
+pub type Timer = trial_end | period_end
+
+pub type Cause = action(Action) | timer(Timer)
+
+// Some days of a plan, and their price.
+pub data Line { plan: Text, days: Period, cents: Cents }
+
+// Each customer's invoices are numbered from 1.
+pub data Invoice { number: Int, charge: Line, total: Cents }
+
+// An attempt to charge the card for an invoice.
+pub data Payment { invoice: Int, cents: Cents, is_paid: Bool }
+
+// What one event does to a customer's invoices.
+pub data Billing { issued: Invoice? = none, payment: Payment? = none }
+
+// The names of the plans that a customer could watch before and after, with none for no access.
+pub data AccessChange { from: Text?, to: Text? }
+
+// One thing that happened, with all that it caused.
+pub data Event { customer: Int, date: Date, cause: Cause, billing: Billing, access: AccessChange? }
+
+// Why an action makes no sense for a customer just now.
+pub table Refusal    | message: Str {
+  already_subscribed | "the customer already has a subscription"
+  not_subscribed     | "the customer has no subscription"
+  nothing_to_change  | "that would change nothing"
+}
+
+Refusal is Shown {
+  fn text(self) -> Text { @message }
+}
