@@ -1,9 +1,22 @@
-import ./helpers { basic, date, describe, with_trial, yearly }
+import ./events { CardChange }
+import ./helpers { basic, date, describe, week_of_grace, with_trial, yearly }
 import ./terms { Plan }
 
-fn signed_up(day: Str, plan: Plan) -> Account {
-  var account = Account(0, date(day))
+fn opened(day: Str, policy: Policy = week_of_grace) -> Account {
+  Account(0, date(day), Frozen.of(policy))
+}
+
+fn signed_up(day: Str, plan: Plan, policy: Policy = week_of_grace) -> Account {
+  var account = opened(day, policy)
   _ = account.does(:sign_up(plan))
+  account
+}
+
+// Its renewal was declined today, on 2027-02-01.
+fn overdue(policy: Policy = week_of_grace) -> Account {
+  var account = signed_up("2027-01-01", basic, policy)
+  _ = account.does(:card(:run_out_of_funds))
+  _ = account.waits_until("2027-02-01")
   account
 }
 
@@ -21,7 +34,7 @@ fn Account.waits_until(edit self, day: Str) -> List<Text> {
 }
 
 test "a subscription begun on the thirty-first returns to it after a shorter month" {
-  var account = Account(0, date("2027-01-31"))
+  var account = opened("2027-01-31")
   expect account.does(:sign_up(basic))
     == ["2027-01-31 sign_up, #1 basic 2027-01-31..2027-02-28 1000, paid 1000, watch basic"]
   expect account.waits_until("2027-04-30") == [
@@ -38,7 +51,7 @@ test "a yearly plan begun on a leap day returns to it" {
 }
 
 test "billing begins when a trial ends" {
-  var account = Account(0, date("2027-01-17"))
+  var account = opened("2027-01-17")
   expect account.does(:sign_up(with_trial)) == ["2027-01-17 sign_up, watch taster"]
   expect account.waits_until("2027-02-28") == [
     "2027-01-31 trial_end, #1 taster 2027-01-31..2027-02-28 1200, paid 1200",
@@ -69,11 +82,79 @@ test "a cancellation can be taken back" {
 }
 
 test "an action that makes no sense is refused" {
-  var account = Account(0, date("2027-01-01"))
+  var account = opened("2027-01-01")
   expect account.does(each(Action.cancel, :resume)) fails :not_subscribed
   _ = account.does(:sign_up(each(basic, with_trial)))
   expect account.does(:sign_up(basic)) fails :already_subscribed
   expect account.does(:resume) fails :nothing_to_change
   _ = account.does(:cancel)
   expect account.does(:cancel) fails :nothing_to_change
+}
+
+test "a declined renewal is retried, and access lasts until the grace period ends" {
+  var account = signed_up("2027-01-01", basic)
+  _ = account.does(:card(:expire))
+  expect account.waits_until("2027-06-01") == [
+    "2027-02-01 period_end, #2 basic 2027-02-01..2027-03-01 1000, declined 1000",
+    "2027-02-04 retry, declined 1000",
+    "2027-02-08 retry, declined 1000",
+    "2027-02-08 grace_end, void #2, watch nothing",
+  ]
+}
+
+test "the last retry can save a subscription, which keeps its billing day" {
+  var account = overdue()
+  _ = account.waits_until("2027-02-05")
+  expect account.does(:card(:top_up)) == ["2027-02-05 top_up"]
+  expect account.waits_until("2027-03-01") == [
+    "2027-02-08 retry, paid 1000",
+    "2027-03-01 period_end, #3 basic 2027-03-01..2027-04-01 1000, paid 1000",
+  ]
+}
+
+test "a new card is charged at once" {
+  var account = overdue()
+  expect account.does(:card(:replace)) == ["2027-02-01 replace, paid 1000"]
+  expect account.waits_until("2027-02-28") == []
+}
+
+test "with no grace period, a declined renewal ends access" {
+  var account = signed_up("2027-01-01", basic, Policy {})
+  _ = account.does(:card(:expire))
+  expect account.waits_until("2027-06-01") == [
+    "2027-02-01 period_end, #2 basic 2027-02-01..2027-03-01 1000, declined 1000, void #2, watch nothing",
+  ]
+}
+
+test "canceling doesn't cut a grace period short, or stop its retries" {
+  var account = overdue()
+  expect account.does(:cancel) == ["2027-02-01 cancel"]
+  _ = account.does(:card(:top_up))
+  expect account.waits_until("2027-06-01")
+    == ["2027-02-04 retry, paid 1000", "2027-03-01 period_end, watch nothing"]
+}
+
+test "periods that began during a long grace period are billed once the debt is paid" {
+  var account = overdue(Policy { grace_days: 90 })
+  expect account.waits_until("2027-04-10") == []
+  expect account.does(:card(:replace)) == [
+    "2027-04-10 replace, paid 1000",
+    "2027-04-10 period_end, #3 basic 2027-03-01..2027-04-01 1000, paid 1000",
+    "2027-04-10 period_end, #4 basic 2027-04-01..2027-05-01 1000, paid 1000",
+  ]
+}
+
+test "a sign-up that's declined gives no access" {
+  var account = opened("2027-01-01")
+  _ = account.does(:card(:expire))
+  expect account.does(:sign_up(basic))
+    == ["2027-01-01 sign_up, #1 basic 2027-01-01..2027-02-01 1000, declined 1000, void #1"]
+  expect account.does(:card(each(CardChange.top_up, :expire))) fails :nothing_to_change
+}
+
+test "a free plan needs no card" {
+  var account = signed_up("2027-01-01", Plan { name: "free", cents: 0 })
+  _ = account.does(:card(:expire))
+  expect account.waits_until("2027-02-01")
+    == ["2027-02-01 period_end, #2 free 2027-02-01..2027-03-01 0"]
 }

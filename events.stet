@@ -4,11 +4,13 @@ import time { Date }
 import ./calendar { Cents, Period }
 import ./terms { Plan }
 
-// What a customer does. A test passes these on to the real system.
-pub type Action = sign_up(Plan) | cancel | resume
+// What a customer does, or what happens to their card. A test passes these on to the real system.
+pub type Action = sign_up(Plan) | cancel | resume | card(CardChange)
+
+pub type CardChange = expire | run_out_of_funds | top_up | replace
 
 // What falls due as time passes. The real system has to notice these by itself.
-pub type Timer = trial_end | period_end
+pub type Timer = trial_end | period_end | retry | grace_end
 
 pub type Cause = action(Action) | timer(Timer)
 
@@ -21,8 +23,9 @@ pub data Invoice { number: Int, charge: Line, total: Cents }
 // An attempt to charge the card for an invoice.
 pub data Payment { invoice: Int, cents: Cents, is_paid: Bool }
 
-// What one event does to a customer's invoices.
-pub data Billing { issued: Invoice? = none, payment: Payment? = none }
+// What one event does to a customer's invoices. An invoice that's voided will never be paid, and
+// its days count as never billed.
+pub data Billing { issued: Invoice? = none, payment: Payment? = none, voided: Invoice? = none }
 
 // The names of the plans that a customer could watch before and after, with none for no access.
 pub data AccessChange { from: Text?, to: Text? }

@@ -1,10 +1,12 @@
 import time { Date }
 import ./events { Event, Line }
-import ./terms { Plan }
+import ./terms { Plan, Policy }
 
 pub const basic = Plan { name: "basic", cents: 1000 }
 pub const with_trial = Plan { name: "taster", cents: 1200, trial_days: 14 }
 pub const yearly = Plan { name: "yearly", cents: 10_000, months: 12 }
+
+pub const week_of_grace = Policy { grace_days: 7, retry_days: [3, 7] }
 
 pub fn date(text: Str) -> Date { Date.parse(text) else panic("{text} isn't a date") }
 
@@ -12,6 +14,7 @@ pub fn date(text: Str) -> Date { Date.parse(text) else panic("{text} isn't a dat
 pub fn describe(event: Event) -> Text {
   cause = match event.cause {
     :action(:sign_up(_)) => "sign_up"
+    :action(:card(change)) => "{change}"
     :action(action) => "{action}"
     :timer(timer) => "{timer}"
   }
@@ -25,6 +28,7 @@ pub fn describe(event: Event) -> Text {
     parts.push("{if payment.is_paid { "paid" } else { "declined" }} {payment.cents}")
   }
 
+  if event.billing.voided is some(invoice) { parts.push("void #{invoice.number}") }
   if event.access is some(change) { parts.push("watch {change.to else "nothing"}") }
   parts.join(", ")
 }

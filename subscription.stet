@@ -4,12 +4,21 @@
 import time { Date }
 import ./calendar { ClockDate, Period, period_around }
 import ./events { Action, Billing, Invoice, Line, Payment, Refusal, Timer }
-import ./terms { Plan }
+import ./terms { DayCount, Plan, Policy }
 
-pub type Subscription = unsubscribed | trial(Trial) | paid(Paid)
+pub type Subscription = unsubscribed | trial(Trial) | paid(Paid) | overdue(Overdue)
 
 pub data Trial { plan: Plan, started: Date, is_leaving: Bool = false }
 pub data Paid { term: Term, ending: Ending = :renew }
+
+// A renewal that was declined, in its grace period.
+pub data Overdue {
+  term: Term,
+  invoice: Invoice,
+  since: Date,
+  last_attempt: Date,
+  is_leaving: Bool = false,
+}
 
 // One billing period of a plan. The billing day is kept, since a short month hides it.
 pub data Term { plan: Plan, period: Period, billing_day: time.Day }
@@ -18,7 +27,13 @@ pub data Term { plan: Plan, period: Period, billing_day: time.Day }
 pub type Ending = renew | leave
 
 // What the rules need to know besides the subscription.
-pub data Facts { today: ClockDate, next_invoice: Int, is_first_subscription: Bool }
+pub data Facts {
+  today: ClockDate,
+  card_works: Bool,
+  grace_days: DayCount,
+  next_invoice: Int,
+  is_first_subscription: Bool,
+}
 
 pub data Step { next: Subscription, billing: Billing = Billing {} }
 
@@ -28,37 +43,48 @@ pub fn Subscription.access(self) -> Text? {
     :unsubscribed => none
     :trial(trial) => trial.plan.name
     :paid(paid) => paid.term.plan.name
+    :overdue(overdue) => overdue.term.plan.name
   }
 }
 
 // Returns the timer that has to run next, if one is due.
-pub fn Subscription.due(self, today: Date) -> Timer? {
+pub fn Subscription.due(self, today: Date, policy: Policy) -> Timer? {
   match self {
     :trial(trial) if time.days_between(trial.started, today) >= trial.plan.trial_days => :trial_end
     :paid(paid) if today >= paid.term.period.until => :period_end
+    :overdue(overdue) => overdue.due(today, policy)
     else => none
   }
 }
 
-// Runs the timer that's due.
-pub fn Subscription.after_timer(self, facts: Facts) -> Step {
-  require @due(facts.today) is not none
+// A retry on the day that the grace period ends comes first, and may still save the subscription.
+fn Overdue.due(self, today: Date, policy: Policy) -> Timer? {
+  days_late = time.days_between(@since, today)
+  if @last_attempt < today and policy.retry_days.has(days_late) { return :retry }
+  if days_late >= policy.grace_days { :grace_end } else { none }
+}
 
+// Runs a timer that `due` has returned.
+pub fn Subscription.after_timer(self, timer: Timer, facts: Facts) -> Step {
   match self {
     :trial(trial) => end_trial(trial, facts)
     :paid(paid) => end_period(paid, facts)
+    :overdue(overdue) if timer is :retry => retry(overdue, facts)
+    :overdue(overdue) => Step { next: :unsubscribed, billing: Billing { voided: overdue.invoice } }
     :unsubscribed => panic("nothing is due without a subscription")
   }
 }
 
-// Carries out an action. The day's timers have to run first.
+// Carries out an action. The day's timers have to run first, and `facts` has to include any change
+// that the action makes to the card.
 pub fn Subscription.after_action(self, action: Action, facts: Facts) -> Step {
-  require @due(facts.today) is none
-
   match action {
     :sign_up(plan) => @sign_up(plan, facts)
     :cancel => Step { next: @cancel() }
     :resume => @resume()
+    // A service hears of a new card, but not of money that arrives in the customer's bank.
+    :card(:replace) if self is :overdue(overdue) => retry(overdue, facts)
+    :card(_) => Step { next: self }
   }
 }
 
@@ -68,7 +94,8 @@ fn Subscription.sign_up(self, plan: Plan, facts: Facts) -> Step {
     return Step { next: :trial(Trial { plan, started: facts.today }) }
   }
 
-  bill(term_around(facts.today, plan, facts.today.day), facts)
+  term = term_around(facts.today, plan, facts.today.day)
+  pay_now(invoice_for(term, facts), facts, Paid { term }, if_declined: self)
 }
 
 fn Subscription.cancel(self) -> Subscription {
@@ -76,6 +103,7 @@ fn Subscription.cancel(self) -> Subscription {
     :unsubscribed => fail Refusal.not_subscribed
     :trial(trial) if not trial.is_leaving => :trial(Trial { ..trial, is_leaving: true })
     :paid(paid) if paid.ending != :leave => :paid(Paid { ..paid, ending: :leave })
+    :overdue(overdue) if not overdue.is_leaving => :overdue(Overdue { ..overdue, is_leaving: true })
     else => fail Refusal.nothing_to_change
   }
 }
@@ -86,19 +114,22 @@ fn Subscription.resume(self) -> Step {
     :unsubscribed => fail Refusal.not_subscribed
     :trial(trial) if trial.is_leaving => Step { next: :trial(Trial { ..trial, is_leaving: false }) }
     :paid(paid) if paid.ending != :renew => Step { next: :paid(Paid { ..paid, ending: :renew }) }
+    :overdue(overdue) if overdue.is_leaving => Step {
+      next: :overdue(Overdue { ..overdue, is_leaving: false }),
+    }
     else => fail Refusal.nothing_to_change
   }
 }
 
 fn end_trial(trial: Trial, facts: Facts) -> Step {
   if trial.is_leaving { return Step { next: :unsubscribed } }
-  bill(term_around(facts.today, trial.plan, facts.today.day), facts)
+  renew(term_around(facts.today, trial.plan, facts.today.day), facts)
 }
 
 fn end_period(paid: Paid, facts: Facts) -> Step {
   term = paid.term
   match paid.ending {
-    :renew => bill(term_around(term.period.until, term.plan, term.billing_day), facts)
+    :renew => renew(term_around(term.period.until, term.plan, term.billing_day), facts)
     :leave => Step { next: :unsubscribed }
   }
 }
@@ -107,9 +138,51 @@ fn term_around(day: Date, plan: Plan, billing_day: time.Day) -> Term {
   Term { plan, period: period_around(day, plan.months, billing_day), billing_day }
 }
 
-fn bill(term: Term, facts: Facts) -> Step {
+// Issues an invoice that gets one attempt, and is void if that's declined.
+fn pay_now(
+  take invoice: Invoice,
+  facts: Facts,
+  take bought: Paid,
+  if_declined: Subscription,
+) -> Step {
+  billing = issue(invoice, facts)
+  if can_pay(invoice, facts) { return Step { next: :paid(bought), billing } }
+  Step { next: if_declined, billing: Billing { ..billing, voided: invoice } }
+}
+
+// Bills a period that began by itself. If the card is declined, the grace period begins.
+fn renew(take term: Term, facts: Facts) -> Step {
+  invoice = invoice_for(term, facts)
+  if can_pay(invoice, facts) or facts.grace_days == 0 {
+    return pay_now(invoice, facts, Paid { term }, if_declined: :unsubscribed)
+  }
+
+  overdue = Overdue { term, invoice, since: facts.today, last_attempt: facts.today }
+  Step { next: :overdue(overdue), billing: issue(invoice, facts) }
+}
+
+fn retry(overdue: Overdue, facts: Facts) -> Step {
+  next: Subscription = if can_pay(overdue.invoice, facts) {
+    :paid(Paid { term: overdue.term, ending: if overdue.is_leaving { :leave } else { :renew } })
+  } else {
+    :overdue(Overdue { ..overdue, last_attempt: facts.today })
+  }
+
+  Step { next, billing: Billing { payment: charge_card(overdue.invoice, facts) } }
+}
+
+fn invoice_for(term: Term, facts: Facts) -> Invoice {
   charge = Line { plan: term.plan.name, days: term.period, cents: term.plan.cents }
-  invoice = Invoice { number: facts.next_invoice, charge, total: charge.cents }
-  payment = Payment { invoice: invoice.number, cents: invoice.total, is_paid: true }
-  Step { next: :paid(Paid { term }), billing: Billing { issued: invoice, payment } }
+  Invoice { number: facts.next_invoice, charge, total: charge.cents }
+}
+
+fn issue(invoice: Invoice, facts: Facts) -> Billing {
+  Billing { issued: invoice, payment: charge_card(invoice, facts) }
+}
+
+fn can_pay(invoice: Invoice, facts: Facts) -> Bool { invoice.total == 0 or facts.card_works }
+
+fn charge_card(invoice: Invoice, facts: Facts) -> Payment? {
+  if invoice.total == 0 { return none }
+  Payment { invoice: invoice.number, cents: invoice.total, is_paid: facts.card_works }
 }

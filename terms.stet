@@ -7,3 +7,9 @@ pub type DayCount = Int where it >= 0, "a number of days can't be negative"
 
 // `cents` is the price of one period of `months`, which is billed in advance.
 pub data Plan { name: PlanName, cents: Cents, months: Months = 1, trial_days: DayCount = 0 }
+
+// What happens when a renewal is declined. Access goes on for `grace_days`, and the card is tried
+// again on each of `retry_days`. Both count from the day of the first attempt.
+pub data Policy { grace_days: DayCount = 0, retry_days: List<Int> = [] }
+  where retry_days.all(day => 1 <= day <= grace_days),
+    "each retry must be on a day from 1 to the end of the grace period"
