@@ -1,5 +1,5 @@
 import ./events { CardChange }
-import ./helpers { basic, date, describe, week_of_grace, with_trial, yearly }
+import ./helpers { basic, date, describe, premium, standard, week_of_grace, with_trial, yearly }
 import ./terms { Plan }
 
 fn opened(day: Str, policy: Policy = week_of_grace) -> Account {
@@ -157,4 +157,64 @@ test "a free plan needs no card" {
   _ = account.does(:card(:expire))
   expect account.waits_until("2027-02-01")
     == ["2027-02-01 period_end, #2 free 2027-02-01..2027-03-01 0"]
+}
+
+test "an upgrade credits the days that it charges again" {
+  var account = signed_up("2027-04-01", basic)
+  _ = account.waits_until("2027-04-11")
+  expect account.does(:change_plan(standard)) == [
+    "2027-04-11 change_plan, #2 standard 2027-04-11..2027-05-01 1000, "
+      + "credit basic 2027-04-11..2027-05-01 666, paid 334, watch standard",
+  ]
+
+  _ = account.waits_until("2027-04-30")
+  expect account.does(:change_plan(premium)) == [
+    "2027-04-30 change_plan, #3 premium 2027-04-30..2027-05-01 73, "
+      + "credit standard 2027-04-30..2027-05-01 50, paid 23, watch premium",
+  ]
+  expect account.waits_until("2027-05-01")
+    == ["2027-05-01 period_end, #4 premium 2027-05-01..2027-06-01 2200, paid 2200"]
+}
+
+test "an upgrade that's declined leaves the old plan" {
+  var account = signed_up("2027-04-01", basic)
+  _ = account.does(:card(:expire))
+  before = copy account.subscription
+  expect account.does(:change_plan(standard)) == [
+    "2027-04-01 change_plan, #2 standard 2027-04-01..2027-05-01 1500, "
+      + "credit basic 2027-04-01..2027-05-01 1000, declined 500, void #2",
+  ]
+  expect account.subscription == before
+}
+
+test "a downgrade, or a plan of another length, waits for the renewal" {
+  var account = signed_up("2027-01-31", premium)
+  expect account.does(:change_plan(basic)) == ["2027-01-31 change_plan"]
+  expect account.waits_until("2027-02-28")
+    == ["2027-02-28 period_end, #2 basic 2027-02-28..2027-03-31 1000, paid 1000, watch basic"]
+  expect account.does(:change_plan(yearly)) == ["2027-02-28 change_plan"]
+  expect account.waits_until("2027-12-31")
+    == ["2027-03-31 period_end, #3 yearly 2027-03-31..2028-03-31 10000, paid 10000, watch yearly"]
+}
+
+test "a later choice of plan replaces one that's waiting" {
+  var account = signed_up("2027-01-01", standard)
+  expect account.does(:change_plan(standard)) fails :nothing_to_change
+  _ = account.does(:change_plan(basic))
+  plan = each(standard, premium)
+  _ = account.does(:change_plan(plan))
+  _ = account.waits_until("2027-02-01")
+  expect account.subscription.access() == plan.name
+}
+
+test "changing plan in a trial is free, and doesn't move its end" {
+  var account = signed_up("2027-01-01", with_trial)
+  expect account.does(:change_plan(premium)) == ["2027-01-01 change_plan, watch premium"]
+  expect account.waits_until("2027-01-15")
+    == ["2027-01-15 trial_end, #1 premium 2027-01-15..2027-02-15 2200, paid 2200"]
+}
+
+test "time that wasn't paid for earns no credit" {
+  var account = overdue()
+  expect account.does(:change_plan(premium)) fails :payment_overdue
 }

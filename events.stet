@@ -5,7 +5,7 @@ import ./calendar { Cents, Period }
 import ./terms { Plan }
 
 // What a customer does, or what happens to their card. A test passes these on to the real system.
-pub type Action = sign_up(Plan) | cancel | resume | card(CardChange)
+pub type Action = sign_up(Plan) | change_plan(Plan) | cancel | resume | card(CardChange)
 
 pub type CardChange = expire | run_out_of_funds | top_up | replace
 
@@ -17,8 +17,9 @@ pub type Cause = action(Action) | timer(Timer)
 // Some days of a plan, and their price.
 pub data Line { plan: Text, days: Period, cents: Cents }
 
-// Each customer's invoices are numbered from 1.
-pub data Invoice { number: Int, charge: Line, total: Cents }
+// Each customer's invoices are numbered from 1. Only an upgrade has a credit, which is for the old
+// plan on the same days. The total is the charge less the credit.
+pub data Invoice { number: Int, charge: Line, credit: Line? = none, total: Cents }
 
 // An attempt to charge the card for an invoice.
 pub data Payment { invoice: Int, cents: Cents, is_paid: Bool }
@@ -37,6 +38,7 @@ pub data Event { customer: Int, date: Date, cause: Cause, billing: Billing, acce
 pub table Refusal    | message: Str {
   already_subscribed | "the customer already has a subscription"
   not_subscribed     | "the customer has no subscription"
+  payment_overdue    | "the customer has an unpaid invoice"
   nothing_to_change  | "that would change nothing"
 }
 

@@ -3,6 +3,8 @@ import ./events { Event, Line }
 import ./terms { Plan, Policy }
 
 pub const basic = Plan { name: "basic", cents: 1000 }
+pub const standard = Plan { name: "standard", cents: 1500 }
+pub const premium = Plan { name: "premium", cents: 2200 }
 pub const with_trial = Plan { name: "taster", cents: 1200, trial_days: 14 }
 pub const yearly = Plan { name: "yearly", cents: 10_000, months: 12 }
 
@@ -14,6 +16,7 @@ pub fn date(text: Str) -> Date { Date.parse(text) else panic("{text} isn't a dat
 pub fn describe(event: Event) -> Text {
   cause = match event.cause {
     :action(:sign_up(_)) => "sign_up"
+    :action(:change_plan(_)) => "change_plan"
     :action(:card(change)) => "{change}"
     :action(action) => "{action}"
     :timer(timer) => "{timer}"
@@ -22,6 +25,7 @@ pub fn describe(event: Event) -> Text {
   var parts: List<Text> = ["{event.date} {cause}"]
   if event.billing.issued is some(invoice) {
     parts.push("#{invoice.number} {describe_line(invoice.charge)}")
+    if invoice.credit is some(credit) { parts.push("credit {describe_line(credit)}") }
   }
 
   if event.billing.payment is some(payment) {

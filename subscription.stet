@@ -4,12 +4,13 @@
 import time { Date }
 import ./calendar { ClockDate, Period, period_around }
 import ./events { Action, Billing, Invoice, Line, Payment, Refusal, Timer }
-import ./terms { DayCount, Plan, Policy }
+import ./terms { DayCount, Plan, Policy, is_upgrade }
 
 pub type Subscription = unsubscribed | trial(Trial) | paid(Paid) | overdue(Overdue)
 
-pub data Trial { plan: Plan, started: Date, is_leaving: Bool = false }
-pub data Paid { term: Term, ending: Ending = :renew }
+// A trial keeps its length if the plan changes.
+pub data Trial { plan: Plan, started: Date, days: DayCount, is_leaving: Bool = false }
+pub data Paid { term: Term, next_plan: Plan? = none, ending: Ending = :renew }
 
 // A renewal that was declined, in its grace period.
 pub data Overdue {
@@ -50,7 +51,7 @@ pub fn Subscription.access(self) -> Text? {
 // Returns the timer that has to run next, if one is due.
 pub fn Subscription.due(self, today: Date, policy: Policy) -> Timer? {
   match self {
-    :trial(trial) if time.days_between(trial.started, today) >= trial.plan.trial_days => :trial_end
+    :trial(trial) if time.days_between(trial.started, today) >= trial.days => :trial_end
     :paid(paid) if today >= paid.term.period.until => :period_end
     :overdue(overdue) => overdue.due(today, policy)
     else => none
@@ -80,6 +81,7 @@ pub fn Subscription.after_timer(self, timer: Timer, facts: Facts) -> Step {
 pub fn Subscription.after_action(self, action: Action, facts: Facts) -> Step {
   match action {
     :sign_up(plan) => @sign_up(plan, facts)
+    :change_plan(plan) => @change_plan(plan, facts)
     :cancel => Step { next: @cancel() }
     :resume => @resume()
     // A service hears of a new card, but not of money that arrives in the customer's bank.
@@ -91,11 +93,41 @@ pub fn Subscription.after_action(self, action: Action, facts: Facts) -> Step {
 fn Subscription.sign_up(self, plan: Plan, facts: Facts) -> Step {
   if self is not :unsubscribed { fail Refusal.already_subscribed }
   if facts.is_first_subscription and plan.trial_days > 0 {
-    return Step { next: :trial(Trial { plan, started: facts.today }) }
+    return Step { next: :trial(Trial { plan, started: facts.today, days: plan.trial_days }) }
   }
 
   term = term_around(facts.today, plan, facts.today.day)
   pay_now(invoice_for(term, facts), facts, Paid { term }, if_declined: self)
+}
+
+fn Subscription.change_plan(self, plan: Plan, facts: Facts) -> Step {
+  match self {
+    :unsubscribed => fail Refusal.not_subscribed
+    :overdue(_) => fail Refusal.payment_overdue
+    :trial(trial) if plan != trial.plan => Step { next: :trial(Trial { ..trial, plan }) }
+    :paid(paid) if is_upgrade(paid.term.plan, plan) => upgrade(paid, plan, facts)
+    :paid(paid) if plan != paid.plan_to_renew() => Step {
+      next: :paid(Paid { ..paid, next_plan: plan }),
+    }
+    else => fail Refusal.nothing_to_change
+  }
+}
+
+fn Paid.plan_to_renew(self) -> Plan { @next_plan else @term.plan }
+
+// Credits the rest of the period on the old plan, and charges it on the new one.
+fn upgrade(paid: Paid, plan: Plan, facts: Facts) -> Step {
+  term = Term { ..paid.term, plan }
+  credit = paid.term.rest_from(facts.today)
+  charge = term.rest_from(facts.today)
+  invoice = Invoice {
+    number: facts.next_invoice,
+    charge,
+    credit,
+    total: charge.cents - credit.cents,
+  }
+
+  pay_now(invoice, facts, Paid { term, ending: paid.ending }, if_declined: :paid(paid))
 }
 
 fn Subscription.cancel(self) -> Subscription {
@@ -129,13 +161,19 @@ fn end_trial(trial: Trial, facts: Facts) -> Step {
 fn end_period(paid: Paid, facts: Facts) -> Step {
   term = paid.term
   match paid.ending {
-    :renew => renew(term_around(term.period.until, term.plan, term.billing_day), facts)
+    :renew => renew(term_around(term.period.until, paid.plan_to_renew(), term.billing_day), facts)
     :leave => Step { next: :unsubscribed }
   }
 }
 
 fn term_around(day: Date, plan: Plan, billing_day: time.Day) -> Term {
   Term { plan, period: period_around(day, plan.months, billing_day), billing_day }
+}
+
+// Prices the days from `day` to the end of the term.
+fn Term.rest_from(self, day: Date) -> Line {
+  days = Period { from: day, until: @period.until }
+  Line { plan: @plan.name, days, cents: @period.prorate(@plan.cents, day) }
 }
 
 // Issues an invoice that gets one attempt, and is void if that's declined.
@@ -172,7 +210,7 @@ fn retry(overdue: Overdue, facts: Facts) -> Step {
 }
 
 fn invoice_for(term: Term, facts: Facts) -> Invoice {
-  charge = Line { plan: term.plan.name, days: term.period, cents: term.plan.cents }
+  charge = term.rest_from(term.period.from)
   Invoice { number: facts.next_invoice, charge, total: charge.cents }
 }
 

@@ -8,6 +8,11 @@ pub type DayCount = Int where it >= 0, "a number of days can't be negative"
 // `cents` is the price of one period of `months`, which is billed in advance.
 pub data Plan { name: PlanName, cents: Cents, months: Months = 1, trial_days: DayCount = 0 }
 
+// Whether a change of plan takes effect at once. Any other waits for the paid time to run out.
+pub fn is_upgrade(from: Plan, to: Plan) -> Bool {
+  to.months == from.months and to.cents > from.cents
+}
+
 // What happens when a renewal is declined. Access goes on for `grace_days`, and the card is tried
 // again on each of `retry_days`. Both count from the day of the first attempt.
 pub data Policy { grace_days: DayCount = 0, retry_days: List<Int> = [] }
