@@ -20,6 +20,14 @@ fn overdue(policy: Policy = week_of_grace) -> Account {
   account
 }
 
+// Its pause began today, on 2027-02-28, and ends on 2027-05-31.
+fn paused() -> Account {
+  var account = signed_up("2027-01-31", basic)
+  _ = account.does(:pause(3))
+  _ = account.waits_until("2027-02-28")
+  account
+}
+
 // Each of these returns a line for each event.
 fn Account.does(edit self, action: Action) -> List<Text> {
   var log = List<Event>()
@@ -217,4 +225,54 @@ test "changing plan in a trial is free, and doesn't move its end" {
 test "time that wasn't paid for earns no credit" {
   var account = overdue()
   expect account.does(:change_plan(premium)) fails :payment_overdue
+}
+
+test "a pause begins when the paid time runs out, and ends on the billing day" {
+  var account = signed_up("2027-01-31", basic)
+  expect account.does(:pause(3)) == ["2027-01-31 pause(3)"]
+  expect account.waits_until("2027-05-31") == [
+    "2027-02-28 period_end, watch nothing",
+    "2027-05-31 pause_end, #2 basic 2027-05-31..2027-06-30 1000, paid 1000, watch basic",
+  ]
+}
+
+test "resuming early is billed up to the next billing date" {
+  var account = paused()
+  _ = account.waits_until("2027-03-21")
+  expect account.does(:resume)
+    == ["2027-03-21 resume, #2 basic 2027-03-21..2027-03-31 322, paid 322, watch basic"]
+
+  // The credit is for the part of the period that was paid for, and not for all of it.
+  expect account.does(:change_plan(standard)) == [
+    "2027-03-21 change_plan, #3 standard 2027-03-21..2027-03-31 483, "
+      + "credit basic 2027-03-21..2027-03-31 322, paid 161, watch standard",
+  ]
+  expect account.waits_until("2027-03-31")
+    == ["2027-03-31 period_end, #4 standard 2027-03-31..2027-04-30 1500, paid 1500"]
+}
+
+test "a bad card can't end a pause early, but gets a grace period when the pause ends" {
+  var account = paused()
+  _ = account.does(:card(:expire))
+  expect account.does(:resume)
+    == ["2027-02-28 resume, #2 basic 2027-02-28..2027-03-31 1000, declined 1000, void #2"]
+  expect account.waits_until("2027-05-31")
+    == ["2027-05-31 pause_end, #3 basic 2027-05-31..2027-06-30 1000, declined 1000, watch basic"]
+}
+
+test "a paused customer can change plan or leave, and pays nothing for it" {
+  var account = paused()
+  expect account.does(:change_plan(premium)) == ["2027-02-28 change_plan"]
+  var leaver = copy account
+  expect account.waits_until("2027-05-31")
+    == ["2027-05-31 pause_end, #2 premium 2027-05-31..2027-06-30 2200, paid 2200, watch premium"]
+  expect leaver.does(:cancel) == ["2027-02-28 cancel"]
+  expect leaver.waits_until("2028-01-01") == []
+}
+
+test "only paid time can be followed by a pause" {
+  var trying = signed_up("2027-01-01", with_trial), late = overdue(), away = paused()
+  expect trying.does(:pause(1)) fails :in_trial
+  expect late.does(:pause(1)) fails :payment_overdue
+  expect away.does(:pause(1)) fails :already_paused
 }

@@ -1,16 +1,22 @@
 // What can happen to a customer, and what a billing system should do about it.
 
 import time { Date }
-import ./calendar { Cents, Period }
+import ./calendar { Cents, Months, Period }
 import ./terms { Plan }
 
 // What a customer does, or what happens to their card. A test passes these on to the real system.
-pub type Action = sign_up(Plan) | change_plan(Plan) | cancel | resume | card(CardChange)
+pub type Action =
+  | sign_up(Plan)
+  | change_plan(Plan)
+  | pause(Months)
+  | cancel
+  | resume
+  | card(CardChange)
 
 pub type CardChange = expire | run_out_of_funds | top_up | replace
 
 // What falls due as time passes. The real system has to notice these by itself.
-pub type Timer = trial_end | period_end | retry | grace_end
+pub type Timer = trial_end | period_end | pause_end | retry | grace_end
 
 pub type Cause = action(Action) | timer(Timer)
 
@@ -39,6 +45,8 @@ pub table Refusal    | message: Str {
   already_subscribed | "the customer already has a subscription"
   not_subscribed     | "the customer has no subscription"
   payment_overdue    | "the customer has an unpaid invoice"
+  in_trial           | "a trial can't be paused"
+  already_paused     | "the subscription is already paused"
   nothing_to_change  | "that would change nothing"
 }
 

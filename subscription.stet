@@ -2,11 +2,11 @@
 // subscription and what was billed.
 
 import time { Date }
-import ./calendar { ClockDate, Period, period_around }
+import ./calendar { ClockDate, Months, Period, billing_date, period_around }
 import ./events { Action, Billing, Invoice, Line, Payment, Refusal, Timer }
 import ./terms { DayCount, Plan, Policy, is_upgrade }
 
-pub type Subscription = unsubscribed | trial(Trial) | paid(Paid) | overdue(Overdue)
+pub type Subscription = unsubscribed | trial(Trial) | paid(Paid) | overdue(Overdue) | paused(Paused)
 
 // A trial keeps its length if the plan changes.
 pub data Trial { plan: Plan, started: Date, days: DayCount, is_leaving: Bool = false }
@@ -21,11 +21,13 @@ pub data Overdue {
   is_leaving: Bool = false,
 }
 
+pub data Paused { plan: Plan, billing_day: time.Day, until: Date }
+
 // One billing period of a plan. The billing day is kept, since a short month hides it.
 pub data Term { plan: Plan, period: Period, billing_day: time.Day }
 
 // What the customer wants when the paid time runs out.
-pub type Ending = renew | leave
+pub type Ending = renew | pause(Months) | leave
 
 // What the rules need to know besides the subscription.
 pub data Facts {
@@ -41,7 +43,7 @@ pub data Step { next: Subscription, billing: Billing = Billing {} }
 // Returns the name of the plan that the customer may watch.
 pub fn Subscription.access(self) -> Text? {
   match self {
-    :unsubscribed => none
+    :unsubscribed | :paused(_) => none
     :trial(trial) => trial.plan.name
     :paid(paid) => paid.term.plan.name
     :overdue(overdue) => overdue.term.plan.name
@@ -54,6 +56,7 @@ pub fn Subscription.due(self, today: Date, policy: Policy) -> Timer? {
     :trial(trial) if time.days_between(trial.started, today) >= trial.days => :trial_end
     :paid(paid) if today >= paid.term.period.until => :period_end
     :overdue(overdue) => overdue.due(today, policy)
+    :paused(paused) if today >= paused.until => :pause_end
     else => none
   }
 }
@@ -72,6 +75,7 @@ pub fn Subscription.after_timer(self, timer: Timer, facts: Facts) -> Step {
     :paid(paid) => end_period(paid, facts)
     :overdue(overdue) if timer is :retry => retry(overdue, facts)
     :overdue(overdue) => Step { next: :unsubscribed, billing: Billing { voided: overdue.invoice } }
+    :paused(paused) => renew(term_around(paused.until, paused.plan, paused.billing_day), facts)
     :unsubscribed => panic("nothing is due without a subscription")
   }
 }
@@ -82,8 +86,9 @@ pub fn Subscription.after_action(self, action: Action, facts: Facts) -> Step {
   match action {
     :sign_up(plan) => @sign_up(plan, facts)
     :change_plan(plan) => @change_plan(plan, facts)
+    :pause(months) => Step { next: @pause(months) }
     :cancel => Step { next: @cancel() }
-    :resume => @resume()
+    :resume => @resume(facts)
     // A service hears of a new card, but not of money that arrives in the customer's bank.
     :card(:replace) if self is :overdue(overdue) => retry(overdue, facts)
     :card(_) => Step { next: self }
@@ -97,7 +102,7 @@ fn Subscription.sign_up(self, plan: Plan, facts: Facts) -> Step {
   }
 
   term = term_around(facts.today, plan, facts.today.day)
-  pay_now(invoice_for(term, facts), facts, Paid { term }, if_declined: self)
+  pay_now(invoice_for(term, facts.today, facts), facts, Paid { term }, if_declined: self)
 }
 
 fn Subscription.change_plan(self, plan: Plan, facts: Facts) -> Step {
@@ -105,6 +110,7 @@ fn Subscription.change_plan(self, plan: Plan, facts: Facts) -> Step {
     :unsubscribed => fail Refusal.not_subscribed
     :overdue(_) => fail Refusal.payment_overdue
     :trial(trial) if plan != trial.plan => Step { next: :trial(Trial { ..trial, plan }) }
+    :paused(paused) if plan != paused.plan => Step { next: :paused(Paused { ..paused, plan }) }
     :paid(paid) if is_upgrade(paid.term.plan, plan) => upgrade(paid, plan, facts)
     :paid(paid) if plan != paid.plan_to_renew() => Step {
       next: :paid(Paid { ..paid, next_plan: plan }),
@@ -130,9 +136,22 @@ fn upgrade(paid: Paid, plan: Plan, facts: Facts) -> Step {
   pay_now(invoice, facts, Paid { term, ending: paid.ending }, if_declined: :paid(paid))
 }
 
+// The pause begins when the paid time runs out.
+fn Subscription.pause(self, months: Months) -> Subscription {
+  match self {
+    :unsubscribed => fail Refusal.not_subscribed
+    :trial(_) => fail Refusal.in_trial
+    :overdue(_) => fail Refusal.payment_overdue
+    :paused(_) => fail Refusal.already_paused
+    :paid(paid) if paid.ending == :pause(months) => fail Refusal.nothing_to_change
+    :paid(paid) => :paid(Paid { ..paid, ending: :pause(months) })
+  }
+}
+
 fn Subscription.cancel(self) -> Subscription {
   match self {
     :unsubscribed => fail Refusal.not_subscribed
+    :paused(_) => :unsubscribed
     :trial(trial) if not trial.is_leaving => :trial(Trial { ..trial, is_leaving: true })
     :paid(paid) if paid.ending != :leave => :paid(Paid { ..paid, ending: :leave })
     :overdue(overdue) if not overdue.is_leaving => :overdue(Overdue { ..overdue, is_leaving: true })
@@ -140,10 +159,14 @@ fn Subscription.cancel(self) -> Subscription {
   }
 }
 
-// Takes back a cancellation.
-fn Subscription.resume(self) -> Step {
+// Ends a pause early, or takes back a pause or a cancellation that hasn't begun.
+fn Subscription.resume(self, facts: Facts) -> Step {
   match self {
     :unsubscribed => fail Refusal.not_subscribed
+    :paused(paused) => {
+      term = term_around(facts.today, paused.plan, paused.billing_day)
+      pay_now(invoice_for(term, facts.today, facts), facts, Paid { term }, if_declined: self)
+    }
     :trial(trial) if trial.is_leaving => Step { next: :trial(Trial { ..trial, is_leaving: false }) }
     :paid(paid) if paid.ending != :renew => Step { next: :paid(Paid { ..paid, ending: :renew }) }
     :overdue(overdue) if overdue.is_leaving => Step {
@@ -162,6 +185,12 @@ fn end_period(paid: Paid, facts: Facts) -> Step {
   term = paid.term
   match paid.ending {
     :renew => renew(term_around(term.period.until, paid.plan_to_renew(), term.billing_day), facts)
+    :pause(months) => {
+      until = billing_date(term.period.until, months, term.billing_day)
+      Step {
+        next: :paused(Paused { plan: paid.plan_to_renew(), billing_day: term.billing_day, until }),
+      }
+    }
     :leave => Step { next: :unsubscribed }
   }
 }
@@ -190,7 +219,7 @@ fn pay_now(
 
 // Bills a period that began by itself. If the card is declined, the grace period begins.
 fn renew(take term: Term, facts: Facts) -> Step {
-  invoice = invoice_for(term, facts)
+  invoice = invoice_for(term, term.period.from, facts)
   if can_pay(invoice, facts) or facts.grace_days == 0 {
     return pay_now(invoice, facts, Paid { term }, if_declined: :unsubscribed)
   }
@@ -209,8 +238,8 @@ fn retry(overdue: Overdue, facts: Facts) -> Step {
   Step { next, billing: Billing { payment: charge_card(overdue.invoice, facts) } }
 }
 
-fn invoice_for(term: Term, facts: Facts) -> Invoice {
-  charge = term.rest_from(term.period.from)
+fn invoice_for(term: Term, from: Date, facts: Facts) -> Invoice {
+  charge = term.rest_from(from)
   Invoice { number: facts.next_invoice, charge, total: charge.cents }
 }
 
