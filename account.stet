@@ -1,9 +1,13 @@
-// One customer's account. Every change to it goes through `record`, which returns it as an Event.
+// One customer's account. Every change to it goes through `apply`, which returns it as an Event.
 
-import ./calendar { ClockDate }
+part account_proofs
+
+import time { Date }
+import ./audit { times_billed }
+import ./calendar { ClockDate, is_on_billing_day }
 import ./card { Card, changed_card }
 import ./events { AccessChange, Action, Cause, Event, Refusal }
-import ./subscription { Facts, Step, Subscription }
+import ./subscription { Facts, Subscription }
 import ./terms { Policy }
 
 pub type Account {
@@ -14,7 +18,17 @@ pub type Account {
   pub readonly has_subscribed: Bool = false,
   policy: Frozen<Policy>,
   invoice_count: Int = 0,
+  // Every event that the account has logged.
+  history: ProofOnly<List<Event>> = proof_only([]),
 }
+  // **No day is billed twice,** and none is credited or voided unless it was billed.
+  claim every day: Date { 0 <= times_billed(@history, day) <= 1 }
+
+  // These carry the proofs from one event to the next.
+  claim is_well_formed(@subscription, @today)
+  claim every day: Date {
+    matches_billing(@subscription, @today, day, times_billed(@history, day))
+  }
 
 pub fn Account.new(customer: Int, today: ClockDate, take policy: Frozen<Policy>) -> Account {
   Account { customer, today, policy }
@@ -23,6 +37,7 @@ pub fn Account.new(customer: Int, today: ClockDate, take policy: Frozen<Policy>)
 // Moves on to a later day, and runs its timers.
 pub fn Account.start_day(edit self, day: ClockDate, edit log: List<Event>) {
   require day >= @today
+  claim is_logged(old @history, @history, old log, log)
 
   @today = day
   @run_timers(edit log)
@@ -30,21 +45,28 @@ pub fn Account.start_day(edit self, day: ClockDate, edit log: List<Event>) {
 
 // Carries out an action today. If it's refused, nothing changes.
 pub fn Account.act(edit self, action: Action, edit log: List<Event>) {
-  if action is :card(change) {
-    @card = changed_card(@card, change) else fail Refusal.nothing_to_change
-  }
+  require @subscription.due(@today, @policy) is none
+  claim is_logged(old @history, @history, old log, log)
 
-  step = @subscription.after_action(action, @facts())
-  log.push(@record(:action(action), step))
+  log.push(@apply(:action(action)))
 
   // A new card may have paid for a period that's already over.
   @run_timers(edit log)
 }
 
 fn Account.run_timers(edit self, edit log: List<Event>) {
+  claim is_logged(old @history, @history, old log, log)
+
   while @subscription.due(@today, @policy) is some(timer) {
-    log.push(@record(:timer(timer), @subscription.after_timer(timer, @facts())))
+    invariant is_logged(old @history, @history, old log, log)
+
+    log.push(@apply(:timer(timer)))
   }
+}
+
+// Whether the log has gained just the events that the history has.
+spec fn is_logged(was: [Event], history: [Event], old_log: [Event], log: [Event]) -> Bool {
+  was.is_prefix_of(history) and log == old_log + history[was.size..]
 }
 
 fn Account.facts(self) -> Facts {
@@ -57,13 +79,28 @@ fn Account.facts(self) -> Facts {
   }
 }
 
-fn Account.record(edit self, take cause: Cause, take step: Step) -> Event {
+fn Account.apply(edit self, take cause: Cause) -> Event {
+  proved require @subscription.due(@today, @policy)
+    == if cause is :timer(timer) { some(timer) } else { none }
+  claim @history == if succeeds { old @history + [result] } else { old @history }
+
+  if cause is :action(:card(change)) {
+    @card = changed_card(@card, change) else fail Refusal.nothing_to_change
+  }
+
+  step = match cause {
+    :action(action) => @subscription.after_action(action, @facts())
+    :timer(timer) => @subscription.after_timer(timer, @facts())
+  }
+
   from = @subscription.access()
   to = step.next.access()
   access: AccessChange? = if from == to { none } else { AccessChange { from, to } }
+  event = Event { customer: @customer, date: @today, cause, billing: step.billing, access }
 
   @subscription = step.next
   if to is not none { @has_subscribed = true }
-  if step.billing.issued is not none { @invoice_count += 1 }
-  Event { customer: @customer, date: @today, cause, billing: step.billing, access }
+  if event.billing.issued is not none { @invoice_count += 1 }
+  @history = proof_only(@history + [event])
+  event
 }
