@@ -3,7 +3,9 @@
 part account_proofs
 
 import time { Date }
-import ./audit { times_billed }
+import ./audit {
+  Books, books, ends_access_fairly, is_credit_covered, keeps_billing_day, times_billed,
+}
 import ./calendar { ClockDate, is_on_billing_day }
 import ./card { Card, changed_card }
 import ./events { AccessChange, Action, Cause, Event, Refusal }
@@ -23,9 +25,19 @@ pub type Account {
 }
   // **No day is billed twice,** and none is credited or voided unless it was billed.
   claim every day: Date { 0 <= times_billed(@history, day) <= 1 }
+  // **A credit never exceeds the cents paid.**
+  claim every at, event in @history { is_credit_covered(books(@history[..at]), event) }
+  // **A subscription returns to its billing day after a shorter month.**
+  claim every at, event in @history { keeps_billing_day(books(@history[..at]), event) }
+  // **Access ends only when paid time, any trial and any grace period have run out.**
+  claim every at, event in @history {
+    ends_access_fairly(books(@history[..at]), event, @policy.grace_days)
+  }
 
   // These carry the proofs from one event to the next.
   claim is_well_formed(@subscription, @today)
+  claim matches_books(@subscription, @today, books(@history))
+  claim matches_access(@subscription, @today, books(@history))
   claim every day: Date {
     matches_billing(@subscription, @today, day, times_billed(@history, day))
   }
@@ -37,6 +49,7 @@ pub fn Account.new(customer: Int, today: ClockDate, take policy: Frozen<Policy>)
 // Moves on to a later day, and runs its timers.
 pub fn Account.start_day(edit self, day: ClockDate, edit log: List<Event>) {
   require day >= @today
+  claim @has_rightful_access()
   claim is_logged(old @history, @history, old log, log)
 
   @today = day
@@ -46,6 +59,8 @@ pub fn Account.start_day(edit self, day: ClockDate, edit log: List<Event>) {
 // Carries out an action today. If it's refused, nothing changes.
 pub fn Account.act(edit self, action: Action, edit log: List<Event>) {
   require @subscription.due(@today, @policy) is none
+  claim @has_rightful_access()
+  claim if fails { identical(self, old self) and log == old log }
   claim is_logged(old @history, @history, old log, log)
 
   log.push(@apply(:action(action)))
@@ -55,6 +70,7 @@ pub fn Account.act(edit self, action: Action, edit log: List<Event>) {
 }
 
 fn Account.run_timers(edit self, edit log: List<Event>) {
+  claim succeeds and @subscription.due(@today, @policy) is none
   claim is_logged(old @history, @history, old log, log)
 
   while @subscription.due(@today, @policy) is some(timer) {
@@ -62,6 +78,12 @@ fn Account.run_timers(edit self, edit log: List<Event>) {
 
     log.push(@apply(:timer(timer)))
   }
+}
+
+// Whether the logged changes leave the customer with access exactly if they have a right to it.
+spec fn Account.has_rightful_access(self) -> Bool {
+  totals = books(@history)
+  (totals.watching is not none) == totals.is_entitled(@today, @policy.grace_days)
 }
 
 // Whether the log has gained just the events that the history has.
@@ -82,7 +104,11 @@ fn Account.facts(self) -> Facts {
 fn Account.apply(edit self, take cause: Cause) -> Event {
   proved require @subscription.due(@today, @policy)
     == if cause is :timer(timer) { some(timer) } else { none }
-  claim @history == if succeeds { old @history + [result] } else { old @history }
+  claim if succeeds {
+    @history == old @history + [result]
+  } else {
+    cause is :action(_) and identical(self, old self)
+  }
 
   if cause is :action(:card(change)) {
     @card = changed_card(@card, change) else fail Refusal.nothing_to_change

@@ -31,3 +31,30 @@ spec fn matches_billing(subscription: Subscription, today: Date, day: Date, time
     else => times == 0 or day < today
   }
 }
+
+spec fn matches_books(subscription: Subscription, today: Date, totals: Books) -> Bool {
+  match subscription {
+    :paid(paid) => totals.unpaid is none
+      and totals.billing_day == paid.term.billing_day
+      and totals.paid_until == paid.term.period.until
+      and (today >= paid.term.period.until
+        or paid.term.period.share(paid.term.plan.cents, today) <= totals.period_cents)
+    :overdue(overdue) => totals.unpaid == some((overdue.invoice, overdue.since))
+      and totals.billing_day == overdue.term.billing_day
+      and totals.period_cents == 0
+      and overdue.invoice.total == overdue.term.plan.cents
+      and overdue.invoice.total > 0
+    :paused(paused) => totals.unpaid is none and totals.billing_day == paused.billing_day
+    else => totals.unpaid is none
+  }
+}
+
+spec fn matches_access(subscription: Subscription, today: Date, totals: Books) -> Bool {
+  totals.watching == subscription.access()
+    and (subscription is :paid(_) or not totals.is_paid_for(today))
+    and if subscription is :trial(trial) {
+      totals.trial == some((trial.started, trial.days))
+    } else {
+      not totals.is_in_trial(today)
+    }
+}

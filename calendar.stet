@@ -46,9 +46,20 @@ pub fn period_around(day: Date, months: Months, billing_day: time.Day) -> Period
   Period { from, until: billing_date(from, months, billing_day) }
 }
 
+// The exact share that `prorate` returns.
+pub spec fn Period.share(self, price: Int, day: Date) -> Int {
+  whole = time.epoch_day(@until) - time.epoch_day(@from)
+  if whole <= 0 {
+    0
+  } else {
+    price * (time.epoch_day(@until) - time.epoch_day(day)) / whole
+  }
+}
+
 // Returns the share of `price` for the days from `day` to the end of the period, rounded down.
 pub fn Period.prorate(self, price: Cents, day: Date) -> Cents {
   require @has(day)
+  claim result == @share(price, day)
   claim result <= price
   claim if day == @from { result == price }
 

@@ -123,9 +123,15 @@ fn Paid.plan_to_renew(self) -> Plan { @next_plan else @term.plan }
 
 // Credits the rest of the period on the old plan, and charges it on the new one.
 fn upgrade(paid: Paid, plan: Plan, facts: Facts) -> Step {
+  proved require is_upgrade(paid.term.plan, plan)
+  claim result.billing.issued is some(invoice) and invoice.credit?.days == invoice.charge.days
+
   term = Term { ..paid.term, plan }
   credit = paid.term.rest_from(facts.today)
   charge = term.rest_from(facts.today)
+
+  // Rounding can't make the dearer plan cost less, so an invoice never pays money out.
+  prove charge.cents >= credit.cents
   invoice = Invoice {
     number: facts.next_invoice,
     charge,
