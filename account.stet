@@ -70,13 +70,14 @@ pub fn Account.act(edit self, action: Action, edit log: List<Event>) {
 }
 
 fn Account.run_timers(edit self, edit log: List<Event>) {
-  claim succeeds and @subscription.due(@today, @policy) is none
+  claim @subscription.due(@today, @policy) is none
   claim is_logged(old @history, @history, old log, log)
 
   while @subscription.due(@today, @policy) is some(timer) {
     invariant is_logged(old @history, @history, old log, log)
 
-    log.push(@apply(:timer(timer)))
+    event = @apply(:timer(timer)) catch _ { panic("only an action can be refused") }
+    log.push(event)
   }
 }
 
