@@ -50,6 +50,17 @@ pub fn Subscription.access(self) -> Text? {
   }
 }
 
+// Returns the plan that the customer is on, even while it's paused.
+pub fn Subscription.plan(self) -> Plan? {
+  match self {
+    :unsubscribed => none
+    :trial(trial) => trial.plan
+    :paid(paid) => paid.term.plan
+    :overdue(overdue) => overdue.term.plan
+    :paused(paused) => paused.plan
+  }
+}
+
 // Returns the timer that has to run next, if one is due.
 pub fn Subscription.due(self, today: Date, policy: Policy) -> Timer? {
   match self {

@@ -2,7 +2,9 @@
 
 import ./account { Account }
 import ./calendar { ClockDate }
+import ./customer { Customer }
 import ./events { Action, Event, Refusal }
+import ./habits { Habits }
 import ./terms { Policy }
 
 pub type ClockError = date_has_passed | no_such_customer | refused(Refusal)
@@ -17,29 +19,37 @@ ClockError is Shown {
   }
 }
 
-// Between calls, the clock stands on a day whose timers have run.
-pub type TestClock { today: ClockDate, policy: Frozen<Policy>, accounts: List<Account> = [] }
+// Between calls, the clock stands on a day whose timers have run, and whose habits haven't.
+pub type TestClock {
+  today: ClockDate,
+  policy: Frozen<Policy>,
+  seed: Int,
+  customers: List<Customer> = [],
+}
 
-export fn TestClock.new(start: ClockDate, policy: Policy) -> TestClock {
-  TestClock { today: start, policy: Frozen.of(policy) }
+export fn TestClock.new(start: ClockDate, policy: Policy, seed: Int) -> TestClock {
+  TestClock { today: start, policy: Frozen.of(policy), seed }
 }
 
 export fn TestClock.date(self) -> ClockDate { @today }
 
-// Adds a customer who does only what `act` tells them to, and returns their number. Customers are
-// numbered from 0.
-export fn TestClock.add_customer(edit self) -> Int {
-  @accounts.push(Account(@accounts.size, @today, @policy))
-  @accounts.size - 1
+// Adds customers who have no subscription yet, and returns the first one's number. Customers are
+// numbered from 0, in the order that they're added.
+export fn TestClock.add_customers(edit self, count: Size, habits: Habits) -> Int {
+  first = @customers.size
+  shared_habits = Frozen.of(habits)
+  for number in first..first + count {
+    @customers.push(Customer(Account(number, @today, @policy), shared_habits, @seed))
+  }
+
+  first
 }
 
 // Has a customer do something today, and returns what happened. If it fails, nothing has changed.
-export fn TestClock.act(edit self, customer: Int, action: Action) -> List<Event> fails ClockError {
-  edit account = @accounts.get(customer) else fail :no_such_customer
+export fn TestClock.act(edit self, number: Int, action: Action) -> List<Event> fails ClockError {
+  edit customer = @customers.get(number) else fail :no_such_customer
   var log = List<Event>()
-
-  // allow(slow-guard): it only looks through the retry days, which are few.
-  account.act(action, edit log) catch refusal { fail :refused(refusal) }
+  customer.act(action, edit log) catch refusal { fail :refused(refusal) }
   log
 }
 
@@ -49,8 +59,9 @@ export fn TestClock.advance_to(edit self, date: ClockDate) -> List<Event> fails 
 
   var log = List<Event>()
   while @today < date {
+    for edit customer in @customers { customer.finish_day(edit log) }
     @today = @today.plus_days(1) else panic("there's a later date")
-    for edit account in @accounts { account.start_day(@today, edit log) }
+    for edit customer in @customers { customer.start_day(@today, edit log) }
   }
 
   log

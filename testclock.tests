@@ -1,9 +1,11 @@
-import ./helpers { basic, date, describe, week_of_grace, with_trial }
+import ./helpers { basic, date, describe, premium, standard, week_of_grace, with_trial, yearly }
 import ./terms { Plan }
 
 test "events come by date, and then by customer" {
-  var clock = TestClock(date("2027-01-01"), week_of_grace)
-  for plan in [basic, with_trial, basic] { _ = clock.act(clock.add_customer(), :sign_up(plan)) }
+  var clock = TestClock(date("2027-01-01"), week_of_grace, 0)
+  for plan in [basic, with_trial, basic] {
+    _ = clock.act(clock.add_customers(1, Habits {}), :sign_up(plan))
+  }
 
   happened = clock.advance_to(date("2027-02-01"))
   expect happened.map(event => "{event.customer} {event.date}")
@@ -13,8 +15,8 @@ test "events come by date, and then by customer" {
 }
 
 test "a call that fails says why" {
-  var clock = TestClock(date("2027-01-02"), week_of_grace)
-  ann = clock.add_customer()
+  var clock = TestClock(date("2027-01-02"), week_of_grace, 0)
+  ann = clock.add_customers(1, Habits {})
   expect clock.advance_to(date("2027-01-01")) fails :date_has_passed
   expect clock.act(each(-1, 1), :cancel) fails :no_such_customer
   expect clock.act(ann, :cancel) fails :refused(:not_subscribed)
@@ -22,8 +24,99 @@ test "a call that fails says why" {
 }
 
 test "the longest period fits on the clock's last day" {
-  var clock = TestClock(date("9899-12-31"), week_of_grace)
+  var clock = TestClock(date("9899-12-31"), week_of_grace, 0)
   century = Plan { name: "century", cents: Int.max_value(), months: 1200 }
-  expect describe(clock.act(clock.add_customer(), :sign_up(century))[0])
+  expect describe(clock.act(clock.add_customers(1, Habits {}), :sign_up(century))[0])
     .contains("9899-12-31..9999-12-31")
+}
+
+const restless = Habits {
+  plans: [basic, standard, premium, with_trial, yearly],
+  sign_up: 10,
+  come_back: 20,
+  upgrade: 30,
+  downgrade: 40,
+  pause: 90,
+  cancel: 120,
+  resume: 60,
+  run_out_of_funds: 60,
+  top_up: 8,
+  replace_card: 20,
+  longest_pause: 3,
+  card_life: 6,
+}
+
+fn populated(count: Size, habits: Habits, seed: Int = 1) -> TestClock {
+  var clock = TestClock(date("2027-01-01"), week_of_grace, seed)
+  _ = clock.add_customers(count, habits)
+  clock
+}
+
+fn TestClock.run_a_year(edit self) -> List<Event> { @advance_to(date("2028-01-01")) }
+
+test "the history is the same however the clock is stepped" (seed: Int, steps: List<u8>) {
+  var whole = populated(3, restless, seed), stepped = populated(3, restless, seed)
+  var happened = List<Event>()
+  for step in steps {
+    next = stepped.date().plus_days(step) else panic("it's in the calendar")
+    if next.year == 2027 { happened += stepped.advance_to(next) }
+  }
+
+  expect happened + stepped.run_a_year() == whole.run_a_year()
+}
+
+test "a customer's history depends on the seed, and not on other customers" {
+  var few = populated(2, restless)
+  var many = populated(9, restless)
+  var reseeded = populated(2, restless, 2)
+  history = few.run_a_year()
+  expect many.run_a_year().filter(event => event.customer < 2) == history
+  expect reseeded.run_a_year() != history
+}
+
+test "customers with no habits do nothing" {
+  var clock = populated(5, Habits {})
+  expect clock.run_a_year() == []
+}
+
+test "a wait is the average number of days" {
+  var clock = populated(1000, Habits { plans: [yearly], sign_up: 10 })
+  happened = clock.advance_to(date("2027-06-01"))
+  expect happened.size == 1000
+  expect 9_000 < happened.sum(event => event.date.day_of_year()) < 11_000
+}
+
+test "each habit leads to its own action" {
+  joiner = Habits { plans: [standard], sign_up: 1 }
+  choosy = Habits { plans: [basic, standard, premium] }
+  (habits, expected) = each(
+    (Habits { ..choosy, upgrade: 1 }, Action.change_plan(premium)),
+    (Habits { ..choosy, downgrade: 1 }, Action.change_plan(basic)),
+    (Habits { ..joiner, pause: 1 }, Action.pause(1)),
+    (Habits { ..joiner, cancel: 1 }, Action.cancel),
+    (Habits { ..joiner, run_out_of_funds: 1 }, Action.card(:run_out_of_funds)),
+  )
+  var clock = populated(1, habits)
+  _ = clock.act(0, :sign_up(standard))
+  expect clock.advance_to(date("2027-01-20")).map(event => event.cause) == [:action(expected)]
+}
+
+test "only a customer with the habit comes back" {
+  habits = Habits { plans: [basic], sign_up: 1, cancel: 1, come_back: each<Int?>(none, 1) }
+  var clock = populated(1, habits)
+  sign_ups = clock.run_a_year().count(event => event.cause is :action(:sign_up(_)))
+  expect sign_ups == if habits.come_back is none { 1 } else { 12 }
+}
+
+test "a card works through its last month, and its replacement expires too" {
+  var clock = populated(1, Habits { plans: [basic], sign_up: 1, card_life: 1, replace_card: 1 })
+  expect clock.advance_to(date("2027-04-30")).map(describe) == [
+    "2027-01-01 sign_up, #1 basic 2027-01-01..2027-02-01 1000, paid 1000, watch basic",
+    "2027-02-01 period_end, #2 basic 2027-02-01..2027-03-01 1000, paid 1000",
+    "2027-02-28 expire",
+    "2027-03-01 period_end, #3 basic 2027-03-01..2027-04-01 1000, declined 1000",
+    "2027-03-01 replace, paid 1000",
+    "2027-04-01 period_end, #4 basic 2027-04-01..2027-05-01 1000, paid 1000",
+  ]
+  expect clock.advance_to(date("2027-05-01")).map(describe)[0] == "2027-04-30 expire"
 }
