@@ -3,13 +3,13 @@
 import time { Date }
 
 // The length of a billing period or a pause.
-pub type Months = Int where 1 <= it <= 1200, "a period or a pause must last from 1 to 1200 months"
+pub type Months = Int where 1 <= it <= 1200
 
 // A date that the clock can show. The calendar ends in 9999, and this leaves room for the longest
 // period.
-pub type ClockDate = Date where it.year <= 9899, "the clock can't go past the year 9899"
+pub type ClockDate = Date where it.year <= 9899
 
-pub type Cents = Int where it >= 0, "an amount can't be negative"
+pub type Cents = Int where it >= 0
 
 // The days from `from` up to `until`, which isn't included.
 pub data Period { from: Date, until: Date }

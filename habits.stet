@@ -5,7 +5,7 @@ import ./terms { Plan }
 
 // The average number of days that a customer waits before doing something. On each day that they
 // could do it, the chance is one in this many.
-pub type Wait = Int where it >= 1, "an average wait must be at least one day"
+pub type Wait = Int where it >= 1
 
 // A customer never does a thing whose wait is none.
 pub data Habits {
@@ -31,6 +31,4 @@ pub data Habits {
   // A card has from one month up to this many left, after the month in which it's first given. With
   // none, cards don't expire.
   card_life: Months? = none,
-}
-  where not plans.is_empty() or (sign_up is none and come_back is none),
-    "customers can't sign up without a plan to choose"
+} where not plans.is_empty() or (sign_up is none and come_back is none)

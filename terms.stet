@@ -2,8 +2,8 @@
 
 import ./calendar { Cents, Months }
 
-pub type PlanName = Text where not it.is_empty(), "a plan needs a name"
-pub type DayCount = Int where it >= 0, "a number of days can't be negative"
+pub type PlanName = Text where not it.is_empty()
+pub type DayCount = Int where it >= 0
 
 // `cents` is the price of one period of `months`, which is billed in advance.
 pub data Plan { name: PlanName, cents: Cents, months: Months = 1, trial_days: DayCount = 0 }
@@ -16,5 +16,4 @@ pub fn is_upgrade(from: Plan, to: Plan) -> Bool {
 // What happens when a renewal is declined. Access goes on for `grace_days`, and the card is tried
 // again on each of `retry_days`. Both count from the day of the first attempt.
 pub data Policy { grace_days: DayCount = 0, retry_days: List<Int> = [] }
-  where retry_days.all(day => 1 <= day <= grace_days),
-    "each retry must be on a day from 1 to the end of the grace period"
+  where retry_days.all(day => 1 <= day <= grace_days)

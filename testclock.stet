@@ -31,8 +31,6 @@ export fn TestClock.new(start: ClockDate, policy: Policy, seed: Int) -> TestCloc
   TestClock { today: start, policy: Frozen.of(policy), seed }
 }
 
-export fn TestClock.date(self) -> ClockDate { @today }
-
 // Adds customers who have no subscription yet, and returns the first one's number. Customers are
 // numbered from 0, in the order that they're added.
 export fn TestClock.add_customers(edit self, count: Size, habits: Habits) -> Int {
@@ -69,3 +67,8 @@ export fn TestClock.advance_to(edit self, date: ClockDate) -> List<Event> fails 
 
 // Returns a failure's message, for a host that can't print it.
 export fn explain(error: ClockError) -> Text { "{error}" }
+
+// An argument that breaks its type's rules stops the call, and a host loses any clock that the call
+// edits. These do nothing else, so a host can try its arguments on them first.
+export fn check_date(_date: ClockDate) {}
+export fn check_action(_action: Action) {}

@@ -10,7 +10,7 @@ test "events come by date, and then by customer" {
   happened = clock.advance_to(date("2027-02-01"))
   expect happened.map(event => "{event.customer} {event.date}")
     == ["1 2027-01-15", "0 2027-02-01", "2 2027-02-01"]
-  expect clock.date() == date("2027-02-01")
+  expect clock.today == date("2027-02-01")
   expect clock.advance_to(date("2027-02-01")) == []
 }
 
@@ -58,7 +58,7 @@ test "the history is the same however the clock is stepped" (seed: Int, steps: L
   var whole = populated(3, restless, seed), stepped = populated(3, restless, seed)
   var happened = List<Event>()
   for step in steps {
-    next = stepped.date().plus_days(step) else panic("it's in the calendar")
+    next = stepped.today.plus_days(step) else panic("it's in the calendar")
     if next.year == 2027 { happened += stepped.advance_to(next) }
   }
 

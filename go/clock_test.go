@@ -1,0 +1,140 @@
+package testclock
+
+import (
+	"errors"
+	"reflect"
+	"strings"
+	"testing"
+	"time"
+)
+
+var (
+	basic   = Plan{Name: "basic", Cents: 1000, Months: 1}
+	premium = Plan{Name: "prémium", Cents: 1500, Months: 1, TrialDays: 14}
+)
+
+func day(month time.Month, day int) time.Time {
+	return time.Date(2027, month, day, 0, 0, 0, 0, time.UTC)
+}
+
+func must[T any](value T, err error) T {
+	if err != nil {
+		panic(err)
+	}
+	return value
+}
+
+func newClock(t *testing.T, start time.Time) *Clock {
+	clock := must(New(Config{Start: start, Seed: 7, GraceDays: 5, RetryDays: []int{2}}))
+	t.Cleanup(clock.Close)
+	return clock
+}
+
+func expect[T any](t *testing.T, got, want T) {
+	t.Helper()
+	if !reflect.DeepEqual(got, want) {
+		t.Errorf("got  %+v\nwant %+v", got, want)
+	}
+}
+
+func TestEveryResultHasItsCause(t *testing.T) {
+	clock := newClock(t, day(3, 31))
+	must(clock.AddCustomer())
+	ann := must(clock.AddCustomer())
+	must(clock.Act(ann, Action{Kind: SignUp, Plan: basic}))
+	must(clock.AdvanceTo(day(4, 10)))
+
+	upgrade := Event{Date: day(4, 10), Customer: 1, Kind: ChangePlan, Plan: premium}
+	expect(t, must(clock.Act(ann, Action{Kind: ChangePlan, Plan: premium})), Report{
+		Events: []Event{upgrade},
+		Invoices: []Invoice{{
+			Cause:  upgrade,
+			Number: 2,
+			Charge: Line{"prémium", day(4, 10), day(4, 30), 1000},
+			Credit: Line{"basic", day(4, 10), day(4, 30), 666},
+			Total:  334,
+		}},
+		Payments:      []Payment{{upgrade, 2, 334, true}},
+		AccessChanges: []AccessChange{{upgrade, "basic", "prémium"}},
+	})
+
+	must(clock.Act(ann, Action{Kind: ExpireCard}))
+	renewal := Event{Date: day(4, 30), Customer: 1, Kind: PeriodEnd}
+	retry := Event{Date: day(5, 2), Customer: 1, Kind: Retry}
+	lapse := Event{Date: day(5, 5), Customer: 1, Kind: GraceEnd}
+	expect(t, must(clock.AdvanceTo(day(12, 1))), Report{
+		Events: []Event{renewal, retry, lapse},
+		Invoices: []Invoice{
+			{Cause: renewal, Number: 3, Charge: Line{"prémium", day(4, 30), day(5, 31), 1500}, Total: 1500},
+		},
+		Payments:      []Payment{{renewal, 3, 1500, false}, {retry, 3, 1500, false}},
+		Voids:         []Void{{lapse, 3}},
+		AccessChanges: []AccessChange{{lapse, "prémium", ""}},
+	})
+	expect(t, clock.Today(), day(12, 1))
+}
+
+func TestEachActionComesBackAsItsEvent(t *testing.T) {
+	clock := newClock(t, day(1, 1))
+	ann := must(clock.AddCustomer())
+	for _, action := range []Action{
+		{Kind: SignUp, Plan: basic}, {Kind: ChangePlan, Plan: premium}, {Kind: Pause, Months: 2},
+		{Kind: Cancel}, {Kind: Resume},
+		{Kind: RunOutOfFunds}, {Kind: TopUp}, {Kind: ExpireCard}, {Kind: ReplaceCard},
+	} {
+		expect(t, must(clock.Act(ann, action)).Events,
+			[]Event{{day(1, 1), ann, action.Kind, action.Plan, action.Months}})
+	}
+}
+
+func TestADateIsReadInItsOwnLocation(t *testing.T) {
+	evening := time.Date(2027, 1, 31, 23, 0, 0, 0, time.FixedZone("west", -8*60*60))
+	expect(t, newClock(t, evening).Today(), day(1, 31))
+}
+
+func expectError(t *testing.T, err, kind error, words string) {
+	t.Helper()
+	if !errors.Is(err, kind) || !strings.Contains(err.Error(), words) {
+		t.Errorf("got %v, want %v with %q", err, kind, words)
+	}
+}
+
+func errorOf[T any](_ T, err error) error { return err }
+
+func TestBadConfigsAreRejected(t *testing.T) {
+	for words, config := range map[string]Config{
+		"valid DayCount": {GraceDays: -1},
+		"valid Policy":   {GraceDays: 3, RetryDays: []int{1, 4}},
+		"9899":           {Start: day(1, 1).AddDate(7900, 0, 0)},
+	} {
+		expectError(t, errorOf(New(config)), ErrInvalid, words)
+	}
+}
+
+func TestAnErrorLeavesTheClockAsItWas(t *testing.T) {
+	clock := newClock(t, day(2, 1))
+	ann := must(clock.AddCustomer())
+	for words, action := range map[string]Action{
+		"valid PlanName":    {Kind: SignUp},
+		"valid Cents":       {Kind: SignUp, Plan: Plan{Name: "a", Cents: -1, Months: 1}},
+		"valid Months":      {Kind: Pause},
+		"isn't of its type": {Kind: SignUp, Plan: Plan{Name: "\xff", Months: 1}},
+		`"retry" isn't`:     {Kind: Retry},
+		`"" isn't`:          {},
+	} {
+		expectError(t, errorOf(clock.Act(ann, action)), ErrInvalid, words)
+	}
+	expectError(t, errorOf(clock.Act(ann, Action{Kind: Cancel})), ErrRefused, "no subscription")
+	expectError(t, errorOf(clock.Act(9, Action{Kind: Cancel})), ErrInvalid, "no such customer")
+	expectError(t, errorOf(clock.AdvanceTo(day(1, 31))), ErrInvalid, "backward")
+	expectError(t, errorOf(clock.AdvanceTo(day(1, 1).AddDate(7900, 0, 0))), ErrInvalid, "9899")
+
+	expect(t, clock.Today(), day(2, 1))
+	expect(t, must(clock.Act(ann, Action{Kind: SignUp, Plan: basic})).Invoices[0].Number, 1)
+}
+
+func TestAClosedClockSaysSo(t *testing.T) {
+	clock := newClock(t, day(1, 1))
+	clock.Close()
+	expect(t, errorOf(clock.AdvanceTo(day(2, 1))), ErrClosed)
+}

@@ -1,0 +1,198 @@
+package testclock
+
+// #include "library.h"
+import "C"
+
+import (
+	"fmt"
+	"runtime"
+	"slices"
+	"time"
+	"unsafe"
+)
+
+var actionKinds = [...]Kind{
+	C.testclock_Action_sign_up:     SignUp,
+	C.testclock_Action_change_plan: ChangePlan,
+	C.testclock_Action_pause:       Pause,
+	C.testclock_Action_cancel:      Cancel,
+	C.testclock_Action_resume:      Resume,
+}
+
+var cardKinds = [...]Kind{
+	C.testclock_CardChange_expire:           ExpireCard,
+	C.testclock_CardChange_run_out_of_funds: RunOutOfFunds,
+	C.testclock_CardChange_top_up:           TopUp,
+	C.testclock_CardChange_replace:          ReplaceCard,
+}
+
+var timerKinds = [...]Kind{
+	C.testclock_Timer_trial_end:  TrialEnd,
+	C.testclock_Timer_period_end: PeriodEnd,
+	C.testclock_Timer_pause_end:  PauseEnd,
+	C.testclock_Timer_retry:      Retry,
+	C.testclock_Timer_grace_end:  GraceEnd,
+}
+
+func dateToC(t time.Time) C.testclock_Date {
+	year, month, day := t.Date()
+	return C.testclock_Date{year: C.int64_t(year), month: C.int64_t(month), day: C.int64_t(day)}
+}
+
+func policyToC(config Config, pins *runtime.Pinner) C.testclock_Policy {
+	days := make([]C.int64_t, len(config.RetryDays))
+	for i, day := range config.RetryDays {
+		days[i] = C.int64_t(day)
+	}
+	return C.testclock_Policy{
+		grace_days: C.int64_t(config.GraceDays),
+		retry_days: C.testclock_IntList{data: pinned(days, pins), size: C.size_t(len(days))},
+	}
+}
+
+func planToC(plan Plan, pins *runtime.Pinner) C.testclock_Plan {
+	name := (*C.char)(unsafe.Pointer(pinned([]byte(plan.Name), pins)))
+	return C.testclock_Plan{
+		name:       C.testclock_Text{data: name, size: C.size_t(len(plan.Name))},
+		cents:      C.int64_t(plan.Cents),
+		months:     C.int64_t(plan.Months),
+		trial_days: C.int64_t(plan.TrialDays),
+	}
+}
+
+func actionToC(action Action, pins *runtime.Pinner) (*C.testclock_Action, error) {
+	out := new(C.testclock_Action)
+	detail := unsafe.Pointer(&out.anon0)
+	if change := slices.Index(cardKinds[:], action.Kind); change >= 0 {
+		out.kind = C.testclock_Action_card
+		*(*C.testclock_CardChange)(detail) = C.testclock_CardChange(change)
+		return out, nil
+	}
+
+	kind := slices.Index(actionKinds[:], action.Kind)
+	if kind < 0 || action.Kind == "" {
+		return nil, fmt.Errorf("%w: %q isn't an action", ErrInvalid, action.Kind)
+	}
+	out.kind = C.uint8_t(kind)
+	switch action.Kind {
+	case SignUp, ChangePlan:
+		// Go sees the union as bytes, which mustn't be assigned a pointer, so this copies bytes.
+		plan := planToC(action.Plan, pins)
+		copy(out.anon0[:], unsafe.Slice((*byte)(unsafe.Pointer(&plan)), unsafe.Sizeof(plan)))
+	case Pause:
+		*(*C.int64_t)(detail) = C.int64_t(action.Months)
+	}
+	return out, nil
+}
+
+// pinned returns the address of items, which C may read until pins is unpinned.
+func pinned[T any](items []T, pins *runtime.Pinner) *T {
+	if len(items) == 0 {
+		return nil
+	}
+	pins.Pin(&items[0])
+	return &items[0]
+}
+
+func reportFromC(events []C.testclock_Event) Report {
+	var report Report
+	for i := range events {
+		event := &events[i]
+		cause := eventFromC(event)
+		report.Events = append(report.Events, cause)
+
+		if issued := &event.billing.issued; issued.is_some {
+			report.Invoices = append(report.Invoices, invoiceFromC(cause, &issued.value))
+		}
+		if payment := event.billing.payment; payment.is_some {
+			report.Payments = append(report.Payments, Payment{
+				Cause:   cause,
+				Invoice: int(payment.value.invoice),
+				Cents:   int64(payment.value.cents),
+				Paid:    bool(payment.value.is_paid),
+			})
+		}
+		if voided := &event.billing.voided; voided.is_some {
+			report.Voids = append(report.Voids, Void{Cause: cause, Invoice: int(voided.value.number)})
+		}
+		if access := event.access; access.is_some {
+			report.AccessChanges = append(report.AccessChanges, AccessChange{
+				Cause: cause,
+				From:  textOrEmpty(access.value.from),
+				To:    textOrEmpty(access.value.to),
+			})
+		}
+	}
+	return report
+}
+
+func eventFromC(from *C.testclock_Event) Event {
+	event := Event{Date: dateFromC(from.date), Customer: int(from.customer)}
+	cause := unsafe.Pointer(&from.cause.anon0)
+	if from.cause.kind == C.testclock_Cause_timer {
+		event.Kind = timerKinds[*(*C.testclock_Timer)(cause)]
+		return event
+	}
+
+	action := (*C.testclock_Action)(cause)
+	detail := unsafe.Pointer(&action.anon0)
+	if action.kind == C.testclock_Action_card {
+		event.Kind = cardKinds[*(*C.testclock_CardChange)(detail)]
+		return event
+	}
+
+	event.Kind = actionKinds[action.kind]
+	switch event.Kind {
+	case SignUp, ChangePlan:
+		event.Plan = planFromC((*C.testclock_Plan)(detail))
+	case Pause:
+		event.Months = int(*(*C.int64_t)(detail))
+	}
+	return event
+}
+
+func planFromC(plan *C.testclock_Plan) Plan {
+	return Plan{
+		Name:      textFromC(plan.name),
+		Cents:     int64(plan.cents),
+		Months:    int(plan.months),
+		TrialDays: int(plan.trial_days),
+	}
+}
+
+func invoiceFromC(cause Event, from *C.testclock_Invoice) Invoice {
+	invoice := Invoice{
+		Cause:  cause,
+		Number: int(from.number),
+		Charge: lineFromC(&from.charge),
+		Total:  int64(from.total),
+	}
+	if from.credit.is_some {
+		invoice.Credit = lineFromC(&from.credit.value)
+	}
+	return invoice
+}
+
+func lineFromC(line *C.testclock_Line) Line {
+	return Line{
+		Plan:  textFromC(line.plan),
+		From:  dateFromC(line.days.from),
+		Until: dateFromC(line.days.until),
+		Cents: int64(line.cents),
+	}
+}
+
+func dateFromC(date C.testclock_Date) time.Time {
+	return time.Date(int(date.year), time.Month(date.month), int(date.day), 0, 0, 0, 0, time.UTC)
+}
+
+func textFromC(text C.testclock_Text) string {
+	return string(unsafe.Slice((*byte)(unsafe.Pointer(text.data)), text.size))
+}
+
+func textOrEmpty(text C.testclock_TextOrNone) string {
+	if !text.is_some {
+		return ""
+	}
+	return textFromC(text.value)
+}

@@ -1,0 +1,3 @@
+module testclock
+
+go 1.24

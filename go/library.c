@@ -1,0 +1,2 @@
+#include "lib/testclock_rt.c"
+#include "lib/testclock_try.c"

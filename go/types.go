@@ -1,0 +1,109 @@
+package testclock
+
+import "time"
+
+// Config sets up a Clock.
+type Config struct {
+	Start time.Time
+	Seed  int64
+
+	// When a renewal is declined, access goes on for GraceDays, and the card is tried again on each
+	// of RetryDays. Both count from the first attempt, and no retry may be later than GraceDays.
+	GraceDays int
+	RetryDays []int
+}
+
+// A Plan costs Cents for each period of Months, in advance.
+type Plan struct {
+	Name      string
+	Cents     int64
+	Months    int
+	TrialDays int
+}
+
+// A Kind is a kind of event.
+type Kind string
+
+// These are actions, which a test passes on to the real billing code or to its fake card processor.
+const (
+	SignUp        Kind = "sign_up"
+	ChangePlan    Kind = "change_plan"
+	Pause         Kind = "pause"
+	Cancel        Kind = "cancel"
+	Resume        Kind = "resume"           // ends a pause early, or takes back a Pause or a Cancel
+	ExpireCard    Kind = "expire_card"      // charges are declined until ReplaceCard
+	RunOutOfFunds Kind = "run_out_of_funds" // charges are declined until TopUp or ReplaceCard
+	TopUp         Kind = "top_up"
+	ReplaceCard   Kind = "replace_card"
+)
+
+// These are timers, which the real billing code has to notice by itself.
+const (
+	TrialEnd  Kind = "trial_end"
+	PeriodEnd Kind = "period_end"
+	PauseEnd  Kind = "pause_end"
+	Retry     Kind = "retry"
+	GraceEnd  Kind = "grace_end"
+)
+
+// An Action is something for Clock.Act to have a customer do.
+type Action struct {
+	Kind   Kind
+	Plan   Plan // for SignUp and ChangePlan
+	Months int  // for Pause
+}
+
+// An Event is an action that a customer took, or a timer that fell due.
+type Event struct {
+	Date     time.Time
+	Customer int
+	Kind     Kind
+	Plan     Plan // for SignUp and ChangePlan
+	Months   int  // for Pause
+}
+
+// A Line prices a plan for the days from From up to Until, which isn't included.
+type Line struct {
+	Plan        string
+	From, Until time.Time
+	Cents       int64
+}
+
+// An Invoice was issued on the date of its Cause, to that event's customer.
+type Invoice struct {
+	Cause  Event
+	Number int // from 1, for each customer
+	Charge Line
+	Credit Line  // the old plan's unused days in an upgrade, and otherwise the zero Line
+	Total  int64 // the charge less the credit
+}
+
+// A Payment is an attempt to charge the card. An invoice whose total is zero needs none.
+type Payment struct {
+	Cause   Event
+	Invoice int
+	Cents   int64
+	Paid    bool
+}
+
+// A Void says that an invoice will never be paid. Its days count as never billed.
+type Void struct {
+	Cause   Event
+	Invoice int
+}
+
+// An AccessChange names the plans that a customer could watch before and after, with "" for none.
+type AccessChange struct {
+	Cause    Event
+	From, To string
+}
+
+// A Report has what happened during one call. Each list is in the order that things happened, and
+// its items can be compared with ==.
+type Report struct {
+	Events        []Event
+	Invoices      []Invoice
+	Payments      []Payment
+	Voids         []Void
+	AccessChanges []AccessChange
+}
