@@ -72,3 +72,4 @@ export fn explain(error: ClockError) -> Text { "{error}" }
 // edits. These do nothing else, so a host can try its arguments on them first.
 export fn check_date(_date: ClockDate) {}
 export fn check_action(_action: Action) {}
+export fn check_customers(_count: Size, _habits: Habits) {}

@@ -76,17 +76,30 @@ func (c *Clock) Today() time.Time {
 	return c.today
 }
 
-// AddCustomer adds a customer who does only what Act tells them to, and returns their number.
-func (c *Clock) AddCustomer() (int, error) {
+// AddCustomers adds customers who have no subscription yet, and returns the first one's number.
+// Customers are numbered from 0, in the order that they're added.
+func (c *Clock) AddCustomers(count int, habits Habits) (int, error) {
+	var pins runtime.Pinner
+	defer pins.Unpin()
+	size, arg := C.int64_t(count), habitsToC(habits, &pins)
+	err := check(func() C.testclock_TryStatus {
+		return C.testclock_try_check_customers(nil, size, &arg)
+	})
+	if err != nil {
+		return 0, err
+	}
+
 	c.mu.Lock()
 	defer c.mu.Unlock()
-	habits := C.testclock_Habits{longest_pause: 1}
 	var first C.int64_t
-	err := c.call(func(n *native) C.testclock_TryStatus {
-		return C.testclock_try_TestClock_add_customers(&n.heap, &n.clock, 1, &habits, &first)
+	err = c.call(func(n *native) C.testclock_TryStatus {
+		return C.testclock_try_TestClock_add_customers(&n.heap, &n.clock, size, &arg, &first)
 	})
 	return int(first), err
 }
+
+// AddCustomer adds a customer who does only what Act tells them to, and returns their number.
+func (c *Clock) AddCustomer() (int, error) { return c.AddCustomers(1, Habits{}) }
 
 // Act has a customer do something today. It returns ErrRefused if that makes no sense just now, as
 // with pausing a trial. A declined card isn't an error, and is in the report.

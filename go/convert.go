@@ -4,6 +4,7 @@ package testclock
 import "C"
 
 import (
+	"cmp"
 	"fmt"
 	"runtime"
 	"slices"
@@ -58,6 +59,32 @@ func planToC(plan Plan, pins *runtime.Pinner) C.testclock_Plan {
 		months:     C.int64_t(plan.Months),
 		trial_days: C.int64_t(plan.TrialDays),
 	}
+}
+
+func habitsToC(habits Habits, pins *runtime.Pinner) C.testclock_Habits {
+	plans := make([]C.testclock_Plan, len(habits.Plans))
+	for i, plan := range habits.Plans {
+		plans[i] = planToC(plan, pins)
+	}
+	return C.testclock_Habits{
+		plans:            C.testclock_PlanList{data: pinned(plans, pins), size: C.size_t(len(plans))},
+		sign_up:          noneIfZero(habits.SignUp),
+		come_back:        noneIfZero(habits.ComeBack),
+		upgrade:          noneIfZero(habits.Upgrade),
+		downgrade:        noneIfZero(habits.Downgrade),
+		pause:            noneIfZero(habits.Pause),
+		cancel:           noneIfZero(habits.Cancel),
+		resume:           noneIfZero(habits.Resume),
+		run_out_of_funds: noneIfZero(habits.RunOutOfFunds),
+		top_up:           noneIfZero(habits.TopUp),
+		replace_card:     noneIfZero(habits.ReplaceCard),
+		longest_pause:    C.int64_t(cmp.Or(habits.LongestPauseMonths, 1)),
+		card_life:        noneIfZero(habits.CardLifeMonths),
+	}
+}
+
+func noneIfZero(n int) C.testclock_IntOrNone {
+	return C.testclock_IntOrNone{is_some: n != 0, value: C.int64_t(n)}
 }
 
 func actionToC(action Action, pins *runtime.Pinner) (*C.testclock_Action, error) {

@@ -21,6 +21,30 @@ type Plan struct {
 	TrialDays int
 }
 
+// Habits says how a group of customers tends to behave.
+type Habits struct {
+	// The plans that they choose from. List one twice to make it twice as likely.
+	Plans []Plan
+
+	// Each of these is the average number of days that a customer waits before doing it, counting
+	// only days on which they could. Zero means never.
+	SignUp        int
+	ComeBack      int // signs up again after a subscription has ended
+	Upgrade       int // picks a dearer plan of the same length
+	Downgrade     int // picks any other plan
+	Pause         int
+	Cancel        int
+	Resume        int
+	RunOutOfFunds int
+	TopUp         int
+	ReplaceCard   int // replaces a card that doesn't work
+
+	// A pause lasts from one month up to this many. Zero means one.
+	LongestPauseMonths int
+	// A new card expires at the end of a month, from one up to this many ahead. Zero means never.
+	CardLifeMonths int
+}
+
 // A Kind is a kind of event.
 type Kind string
 
