@@ -1,0 +1,259 @@
+// Package billing stands in for a streaming service's real billing code. It knows nothing of the
+// test clock, and follows the rules in README.md in its own way.
+package billing
+
+import (
+	"slices"
+	"time"
+)
+
+// A Bug is a mistake that can be switched on, to see how long it stays hidden.
+type Bug string
+
+const (
+	NoBug          Bug = ""
+	DriftingDate   Bug = "drifting-date"    // renews a month after the last date, so the 31st is lost
+	FullCredit     Bug = "full-credit"      // credits the whole period in an upgrade
+	ShortGrace     Bug = "short-grace"      // ends a grace period a day early
+	ForgetsLeapDay Bug = "forgets-leap-day" // gives every February 28 days
+)
+
+var Bugs = []Bug{DriftingDate, FullCredit, ShortGrace, ForgetsLeapDay}
+
+type Plan struct {
+	Name      string
+	Cents     int64
+	Months    int
+	TrialDays int
+}
+
+type Invoice struct {
+	Number         int
+	Plan           string
+	From, Until    time.Time
+	Charge, Credit int64
+}
+
+// A World is what the billing code talks to: the card processor, the books and the video player.
+type World interface {
+	Charge(customer, invoice int, cents int64) (paid bool)
+	Issue(customer int, invoice Invoice)
+	Void(customer, invoice int)
+	SetAccess(customer int, plan string)
+}
+
+type System struct {
+	World     World
+	Today     time.Time
+	GraceDays int
+	RetryDays []int
+	Bug       Bug
+	accounts  []*account
+}
+
+type status int
+
+const (
+	ended status = iota
+	trialing
+	active
+	pastDue
+	paused
+)
+
+type account struct {
+	id             int
+	status         status
+	plan, nextPlan Plan
+	billingDay     int
+	from, until    time.Time // the current period, and for a trial or a pause just its end
+	declinedOn     time.Time
+	pauseMonths    int
+	canceling      bool
+	hasSubscribed  bool
+	invoices       int
+	access         string
+}
+
+// RunDay is the nightly job, which has to run for every day.
+func (s *System) RunDay(day time.Time) {
+	s.Today = day
+	for _, a := range s.accounts {
+		if a.status == pastDue {
+			s.chase(a)
+		}
+		s.rollOver(a)
+	}
+}
+
+func (s *System) SignUp(customer int, plan Plan) {
+	a := s.account(customer)
+	a.plan, a.nextPlan, a.billingDay = plan, plan, s.Today.Day()
+	a.canceling, a.pauseMonths = false, 0
+	if !a.hasSubscribed && plan.TrialDays > 0 {
+		a.until = s.Today.AddDate(0, 0, plan.TrialDays)
+		a.billingDay = a.until.Day()
+		s.become(a, trialing)
+	} else if s.sell(a, plan, s.Today, s.monthsOn(a, s.Today, plan.Months), 0) {
+		s.become(a, active)
+	}
+}
+
+func (s *System) ChangePlan(customer int, plan Plan) {
+	a := s.account(customer)
+	switch {
+	case a.status != active:
+		a.plan, a.nextPlan = plan, plan
+	case plan.Months != a.plan.Months || plan.Cents <= a.plan.Cents:
+		a.nextPlan = plan
+	case s.Bug == FullCredit:
+		s.sell(a, plan, a.from, a.until, a.plan.Cents)
+	default:
+		s.sell(a, plan, a.from, a.until, s.prorate(a.plan, a.from, a.until))
+	}
+	s.become(a, a.status)
+}
+
+func (s *System) Pause(customer, months int) {
+	a := s.account(customer)
+	a.canceling, a.pauseMonths = false, months
+}
+
+func (s *System) Cancel(customer int) {
+	a := s.account(customer)
+	a.canceling, a.pauseMonths = true, 0
+	if a.status == paused {
+		s.become(a, ended)
+	}
+}
+
+func (s *System) Resume(customer int) {
+	a := s.account(customer)
+	a.canceling, a.pauseMonths = false, 0
+	if a.status != paused {
+		return
+	}
+	from := s.monthsOn(a, s.Today, 0)
+	if from.After(s.Today) {
+		from = s.monthsOn(a, s.Today, -1)
+	}
+	if s.sell(a, a.plan, from, s.monthsOn(a, from, a.plan.Months), 0) {
+		s.become(a, active)
+	}
+}
+
+func (s *System) CardReplaced(customer int) {
+	if a := s.account(customer); a.status == pastDue {
+		s.retry(a)
+		s.rollOver(a)
+	}
+}
+
+func (s *System) rollOver(a *account) {
+	for a.status != ended && a.status != pastDue && !s.Today.Before(a.until) {
+		a.plan = a.nextPlan
+		switch {
+		case a.canceling:
+			s.become(a, ended)
+		case a.pauseMonths > 0:
+			a.until, a.pauseMonths = s.monthsOn(a, a.until, a.pauseMonths), 0
+			s.become(a, paused)
+		default:
+			s.renew(a)
+		}
+	}
+}
+
+func (s *System) renew(a *account) {
+	if s.Bug == DriftingDate {
+		a.billingDay = a.until.Day()
+	}
+	a.from, a.until = a.until, s.monthsOn(a, a.until, a.plan.Months)
+	switch {
+	case s.bill(a, Invoice{Plan: a.plan.Name, From: a.from, Until: a.until, Charge: a.plan.Cents}):
+		s.become(a, active)
+	case s.GraceDays > 0:
+		a.declinedOn = s.Today
+		s.become(a, pastDue)
+	default:
+		s.writeOff(a)
+	}
+}
+
+func (s *System) chase(a *account) {
+	late := daysBetween(a.declinedOn, s.Today)
+	if slices.Contains(s.RetryDays, int(late)) {
+		s.retry(a)
+	}
+	if s.Bug == ShortGrace {
+		late++
+	}
+	if a.status == pastDue && late >= int64(s.GraceDays) {
+		s.writeOff(a)
+	}
+}
+
+func (s *System) retry(a *account) {
+	if s.World.Charge(a.id, a.invoices, a.plan.Cents) {
+		s.become(a, active)
+	}
+}
+
+func (s *System) writeOff(a *account) {
+	s.World.Void(a.id, a.invoices)
+	s.become(a, ended)
+}
+
+// sell bills what's left of a period, and moves the customer to it if they pay.
+func (s *System) sell(a *account, plan Plan, from, until time.Time, credit int64) bool {
+	charge := s.prorate(plan, from, until)
+	if !s.bill(a, Invoice{Plan: plan.Name, From: s.Today, Until: until, Charge: charge, Credit: credit}) {
+		s.World.Void(a.id, a.invoices)
+		return false
+	}
+	a.plan, a.nextPlan, a.from, a.until = plan, plan, from, until
+	return true
+}
+
+func (s *System) bill(a *account, invoice Invoice) (paid bool) {
+	a.invoices++
+	invoice.Number = a.invoices
+	s.World.Issue(a.id, invoice)
+	total := invoice.Charge - invoice.Credit
+	return total == 0 || s.World.Charge(a.id, invoice.Number, total)
+}
+
+func (s *System) become(a *account, status status) {
+	a.status = status
+	access := ""
+	if status != ended && status != paused {
+		access, a.hasSubscribed = a.plan.Name, true
+	}
+	if access != a.access {
+		a.access = access
+		s.World.SetAccess(a.id, access)
+	}
+}
+
+func (s *System) prorate(plan Plan, from, until time.Time) int64 {
+	return plan.Cents * daysBetween(s.Today, until) / daysBetween(from, until)
+}
+
+// monthsOn returns the customer's billing date in a later or earlier month.
+func (s *System) monthsOn(a *account, date time.Time, months int) time.Time {
+	first := time.Date(date.Year(), date.Month()+time.Month(months), 1, 0, 0, 0, 0, time.UTC)
+	length := first.AddDate(0, 1, -1).Day()
+	if s.Bug == ForgetsLeapDay && first.Month() == time.February {
+		length = 28
+	}
+	return first.AddDate(0, 0, min(a.billingDay, length)-1)
+}
+
+func (s *System) account(customer int) *account {
+	for len(s.accounts) <= customer {
+		s.accounts = append(s.accounts, &account{id: len(s.accounts)})
+	}
+	return s.accounts[customer]
+}
+
+func daysBetween(from, to time.Time) int64 { return int64(to.Sub(from) / (24 * time.Hour)) }
