@@ -1,3 +1,6 @@
+import time { Date }
+import ./calendar { Cents, Period }
+import ./events { CardChange, Invoice }
 import ./helpers { basic, date, describe, premium, standard, week_of_grace, with_trial, yearly }
 import ./terms { Plan }
 
@@ -119,4 +122,87 @@ test "a card works through its last month, and its replacement expires too" {
     "2027-04-01 period_end, #4 basic 2027-04-01..2027-05-01 1000, paid 1000",
   ]
   expect clock.advance_to(date("2027-05-01")).map(describe)[0] == "2027-04-30 expire"
+}
+
+// Checks the rules on the events that leave the clock, which the proofs stop short of.
+fn expect_rules_hold(history: [Event]) {
+  var billed = Map<Date, Int>(), watching: Text? = none, invoices = 0, paid = i128(0)
+  for event in history {
+    if event.billing.issued is some(invoice) {
+      invoices += 1
+      expect invoice.number == invoices
+      expect invoice.credit is not some(credit) or credit.cents <= paid
+      count_days(edit billed, invoice, 1)
+    }
+
+    if event.billing.voided is some(invoice) { count_days(edit billed, invoice, -1) }
+    if event.billing.payment is some(payment) and payment.is_paid { paid += payment.cents }
+    if event.access is some(change) {
+      expect change.from == watching and change.to != watching
+      watching = change.to
+    }
+
+    // A day that stands billed can be watched, and none is billed twice.
+    expect watching is not none or (billed.get(event.date) else 0) == 0
+    if event.billing.issued is not none { expect billed.all((_, times) => 0 <= times <= 1) }
+  }
+}
+
+fn count_days(edit billed: Map<Date, Int>, invoice: Invoice, sign: Int) {
+  count_period(edit billed, invoice.charge.days, sign)
+  if invoice.credit is some(credit) { count_period(edit billed, credit.days, -sign) }
+}
+
+fn count_period(edit billed: Map<Date, Int>, days: Period, change: Int) {
+  for day in days.from.through(days.until) {
+    if day < days.until { billed.get_or_insert(day, 0) += change }
+  }
+}
+
+test "the rules hold for customers who act by habit" (seed: Int) {
+  var clock = populated(2, restless, seed)
+  happened = clock.run_a_year()
+  for number in 0..2 {
+    expect_rules_hold(happened.filter(event => event.customer == number))
+  }
+}
+
+// Short periods let a few steps reach several renewals.
+type ShortMonths = Int where 1 <= it <= 2
+
+type Move =
+  | wait(u8)
+  | join(Cents, ShortMonths)
+  | switch(Cents, ShortMonths)
+  | pause(ShortMonths)
+  | cancel
+  | resume
+  | card(CardChange)
+
+test "the rules hold whatever a customer is told to do" (
+  policy: Policy,
+  has_trial: Bool,
+  moves: List<Move>,
+) {
+  var clock = TestClock(date("2027-12-31"), policy, 0)
+  ann = clock.add_customers(1, Habits {})
+  var history = clock.act(ann, :sign_up(if has_trial { with_trial } else { basic }))
+  for move in moves {
+    action: Action = match move {
+      :wait(days) => {
+        history += clock.advance_to(clock.today.plus_days(days % 50) else panic("it's in range"))
+        continue
+      }
+      :join(cents, months) => :sign_up(Plan { name: "{cents}", cents, months })
+      :switch(cents, months) => :change_plan(Plan { name: "{cents}", cents, months })
+      :pause(months) => :pause(months)
+      :cancel => :cancel
+      :resume => :resume
+      :card(change) => :card(change)
+    }
+
+    history += clock.act(ann, action) catch :refused(_) { continue }
+  }
+
+  expect_rules_hold(history)
 }
