@@ -117,9 +117,11 @@ func (c *Clock) Act(customer int, action Action) (Report, error) {
 
 	c.mu.Lock()
 	defer c.mu.Unlock()
-	return c.report(func(n *native, out *eventsOrError) C.testclock_TryStatus {
+	var report Report
+	err = c.collect(&report, func(n *native, out *eventsOrError) C.testclock_TryStatus {
 		return C.testclock_try_TestClock_act(&n.heap, &n.clock, C.int64_t(customer), arg, out)
 	})
+	return report, err
 }
 
 // AdvanceTo moves the clock forward. On each day, the timers run first and then the customers act.
@@ -134,31 +136,43 @@ func (c *Clock) AdvanceTo(date time.Time) (Report, error) {
 
 	c.mu.Lock()
 	defer c.mu.Unlock()
-	report, err := c.report(func(n *native, out *eventsOrError) C.testclock_TryStatus {
-		return C.testclock_try_TestClock_advance_to(&n.heap, &n.clock, &arg, out)
-	})
-	if err == nil {
-		c.today = dateFromC(arg)
+
+	// This goes a day at a time, so that a long run's events aren't held in C's memory as well.
+	var report Report
+	for last := dateFromC(arg); ; {
+		next := c.today.AddDate(0, 0, 1)
+		if next.After(last) {
+			next = last
+		}
+		step := dateToC(next)
+		err := c.collect(&report, func(n *native, out *eventsOrError) C.testclock_TryStatus {
+			return C.testclock_try_TestClock_advance_to(&n.heap, &n.clock, &step, out)
+		})
+		if err != nil {
+			return Report{}, err
+		}
+		if c.today = next; next.Equal(last) {
+			return report, nil
+		}
 	}
-	return report, err
 }
 
 type eventsOrError = C.testclock_EventListOrClockError
 
-// report makes a call that returns events, and copies them into Go's memory.
-func (c *Clock) report(f func(*native, *eventsOrError) C.testclock_TryStatus) (Report, error) {
+// collect makes a call that returns events, and copies them into report.
+func (c *Clock) collect(report *Report, f func(*native, *eventsOrError) C.testclock_TryStatus) error {
 	out := (*eventsOrError)(C.malloc(C.sizeof_testclock_EventListOrClockError))
 	defer C.free(unsafe.Pointer(out))
 	if err := c.call(func(n *native) C.testclock_TryStatus { return f(n, out) }); err != nil {
-		return Report{}, err
+		return err
 	}
 	if out.kind != C.testclock_EventListOrClockError_ok {
-		return Report{}, c.explain((*C.testclock_ClockError)(unsafe.Pointer(&out.anon0)))
+		return c.explain((*C.testclock_ClockError)(unsafe.Pointer(&out.anon0)))
 	}
 
 	events := (*C.testclock_EventList)(unsafe.Pointer(&out.anon0))
-	report := reportFromC(unsafe.Slice(events.data, events.size))
-	return report, c.call(func(n *native) C.testclock_TryStatus {
+	report.add(unsafe.Slice(events.data, events.size))
+	return c.call(func(n *native) C.testclock_TryStatus {
 		return C.testclock_try_drop_EventList(&n.heap, events)
 	})
 }

@@ -72,6 +72,7 @@ func TestEveryResultHasItsCause(t *testing.T) {
 		AccessChanges: []AccessChange{{lapse, "prémium", ""}},
 	})
 	expect(t, clock.Today(), day(12, 1))
+	expect(t, must(clock.AdvanceTo(day(12, 1))), Report{})
 }
 
 func TestEachActionComesBackAsItsEvent(t *testing.T) {

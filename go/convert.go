@@ -121,8 +121,7 @@ func pinned[T any](items []T, pins *runtime.Pinner) *T {
 	return &items[0]
 }
 
-func reportFromC(events []C.testclock_Event) Report {
-	var report Report
+func (report *Report) add(events []C.testclock_Event) {
 	for i := range events {
 		event := &events[i]
 		cause := eventFromC(event)
@@ -150,7 +149,6 @@ func reportFromC(events []C.testclock_Event) Report {
 			})
 		}
 	}
-	return report
 }
 
 func eventFromC(from *C.testclock_Event) Event {
