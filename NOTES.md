@@ -22,3 +22,26 @@ SPEC.md is a brief, and these are the places where it could be read another way.
    then.
 5. Every invoice and every change in access comes with the event that caused it.
 6. The same plans, habits and seed give the same history, however the clock is stepped.
+
+## Other rules
+- Days are whole, with no time zones. On each day, every customer's timers run, then any scripted
+  actions, and then every customer's habits.
+- A card expires at the end of its month's last day, and the event has that date.
+- A retry on the day that a grace period ends runs first. With no grace days, a declined renewal ends
+  the subscription at once.
+- Paying an overdue invoice ends its grace period. Any periods that began meanwhile are billed then,
+  unless the customer has canceled.
+- A customer with an unpaid invoice can't change plan or pause. They can cancel, which stops neither
+  the retries nor the grace period.
+- Money that arrives on a card is only noticed at the next attempt.
+- An invoice for nothing is paid without the card.
+- A trial can't be paused, and keeps its length if the plan changes. A canceled trial runs to its end.
+- Of a pause and a cancellation that are waiting, the later request wins, and resuming takes it back.
+  A change of plan leaves it in place.
+- A later choice of plan replaces one that's waiting, unless it's an upgrade that's declined.
+- A paused customer can change plan for free, and canceling ends their subscription at once.
+- A customer who comes back gets a new billing day. Invoice numbers carry on, and count void ones.
+- A plan is its name and terms together. Access goes by the name alone.
+- A customer's history depends on the seed, their number and their habits, and on no other customer.
+- The calendar ends in 9999, so a period or a pause is at most 1,200 months, and the clock stops at
+  the end of 9899.

@@ -1,4 +1,104 @@
 # testclock
 
-Ages a made-up population of subscribers, and returns the invoices and changes in access that a real
-billing system should match. It's written in Stet, for Go tests to call.
+Ages a made-up population of subscribers through trials, plan changes, failed cards and
+cancellations. A Go test supplies plans, habits and a seed, and gets back the invoices, payments and
+changes in viewing access that a real billing system should match, each with the event that caused
+it. The library is written in Stet, and Go calls it through cgo.
+
+## Build it and try it
+You need Go 1.25 and a C compiler.
+
+    stet release testclock.stet --lib c -o go/lib
+    cd go
+    go test ./...
+    go run ./example                          # checks a small billing system for two years
+    go run ./example -bug forgets-leap-day    # finds a mistake that hides for a year
+
+To use it from your own module, run this there, with the path to this project's go/ folder:
+
+    go mod edit -require testclock@v0.0.0 -replace testclock=PATH/go
+
+## Use it
+```go
+start := time.Date(2027, time.January, 31, 0, 0, 0, 0, time.UTC)
+clock, err := testclock.New(testclock.Config{Start: start, Seed: 1, GraceDays: 7, RetryDays: []int{3, 7}})
+if err != nil {
+	log.Fatal(err)
+}
+defer clock.Close()
+
+// Each number is an average wait in days, so this customer signs up at once.
+basic := testclock.Plan{Name: "basic", Cents: 799, Months: 1}
+habits := testclock.Habits{Plans: []testclock.Plan{basic}, SignUp: 1, CardLifeMonths: 1}
+if _, err := clock.AddCustomers(1, habits); err != nil {
+	log.Fatal(err)
+}
+
+report, err := clock.AdvanceTo(start.AddDate(1, 0, 0))
+if err != nil {
+	log.Fatal(err)
+}
+for _, invoice := range report.Invoices {
+	fmt.Println(invoice.Cause.Date.Format(time.DateOnly), invoice.Cause.Kind, invoice.Total)
+}
+for _, change := range report.AccessChanges {
+	fmt.Printf("%s %s %q\n", change.Cause.Date.Format(time.DateOnly), change.Cause.Kind, change.To)
+}
+// Output:
+// 2027-01-31 sign_up 799
+// 2027-02-28 period_end 799
+// 2027-03-31 period_end 799
+// 2027-01-31 sign_up "basic"
+// 2027-04-07 grace_end ""
+```
+
+[go/types.go](go/types.go) describes every habit and result. To test your billing code, do as
+[go/example/compare.go](go/example/compare.go) does: advance a day, pass the customers' actions on to
+your code, run its nightly job, and compare. To script one case, use `AddCustomer` and `Act`.
+
+A year of 100,000 very restless customers (4 million events) takes about 13 seconds, and 3 GB as one
+report. Smaller steps give the same history in far less memory.
+
+## The billing rules
+- **Periods** are billed in advance, from the billing day up to that day in a later month, or the
+  last day of a month that's too short. The billing day is the one on which billing began, and it
+  stays through plan changes, pauses and late payments.
+- **A trial** is only for a customer's first subscription. Changing plan during it is free.
+- **An upgrade,** which is a move to a dearer plan of the same length, takes effect at once. Its
+  invoice charges the rest of the period on the new plan and credits it on the old one. Each line is
+  the price × days left ÷ days in the period, rounded down, and today counts as a day left.
+- **Any other change of plan, a pause or a cancellation** waits until the paid time runs out.
+- **A pause** lasts whole months, with no access. Resuming early is billed from that day, as a share
+  of the period that began on the latest billing date.
+- **If a renewal is declined,** access goes on through the grace period. The card is tried again on
+  each retry day, and as soon as it's replaced. If the grace period ends unpaid, the invoice is void
+  and the subscription ends. The first invoice after a trial or a full pause counts as a renewal.
+- **If a sign-up, an upgrade or an early resume is declined,** its invoice is void and nothing changes.
+
+[NOTES.md](NOTES.md) has the finer points.
+
+## What's proved, and what's tested
+These are proved of the events that a customer's account logs, for any plans, grace period and
+actions. They're stated in account.stet, in the terms of audit.stet.
+- No day stands billed twice, once credits and void invoices are taken off.
+- Each credit is at most what the card has paid for that billing period, and no total is negative.
+- Every invoice runs up to the billing day, or the end of a shorter month, and every renewal begins
+  there too.
+- No event ends access while paid time, a trial or an unpaid invoice's grace period is left. Once a
+  day's timers have run, and after each action, the customer has access exactly if one of those is.
+
+The rest is only tested: which actions are accepted, the amounts and lengths on invoices, which plan
+a customer can watch, the days of retries, habits, repeating a seed, and passing the events through
+the clock to Go. Most of it is compared with the example's billing system, over thousands of customer
+years. Arguments' ranges are checked on each call.
+
+## Where things are
+| File | What it has |
+|-|-|
+| testclock.stet | The clock, and all that Go can call |
+| customer.stet, habits.stet | What customers choose to do |
+| account.stet, subscription.stet, card.stet | The billing rules |
+| terms.stet, events.stet, calendar.stet | Plans, results, dates and proration |
+| audit.stet, account_proofs.stet | The proved rules' terms, and the facts that carry their proofs |
+| go/ | The Go package, and in example/ a small caller |
+| test/hosts.sh | Builds the library and runs the Go tests |
