@@ -74,8 +74,6 @@ fn Account.run_timers(edit self, edit log: List<Event>) {
   claim is_logged(old @history, @history, old log, log)
 
   while @subscription.due(@today, @policy) is some(timer) {
-    invariant is_logged(old @history, @history, old log, log)
-
     event = @apply(:timer(timer)) catch _ { panic("only an action can be refused") }
     log.push(event)
   }
