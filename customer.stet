@@ -55,6 +55,7 @@ pub fn Customer.finish_day(edit self, edit log: List<Event>) {
   }
 }
 
+// Each day's random numbers are drawn in this order, so changing it changes every saved seed.
 type Habit =
   | sign_up
   | come_back

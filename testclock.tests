@@ -1,3 +1,4 @@
+import crc
 import time { Date }
 import ./calendar { Cents, Period }
 import ./events { CardChange, Invoice }
@@ -75,6 +76,112 @@ test "a customer's history depends on the seed, and not on other customers" {
   history = few.run_a_year()
   expect many.run_a_year().filter(event => event.customer < 2) == history
   expect reseeded.run_a_year() != history
+}
+
+// Users keep seeds in their tests, so a change to what's drawn, or in which order, breaks them. If
+// this test or the next one fails, mend the code, unless you mean to change every saved seed.
+test "a saved seed gives the history that it always has" {
+  var clock = populated(2, restless, 2027)
+  expect clock.advance_to(date("2027-04-01")).filter_map(describe_choice) == [
+    "2027-01-01 1 sign_up standard",
+    "2027-01-06 0 sign_up premium",
+    "2027-01-08 0 change_plan yearly",
+    "2027-01-10 0 change_plan basic",
+    "2027-01-11 1 cancel",
+    "2027-01-12 1 change_plan taster",
+    "2027-01-13 1 run_out_of_funds",
+    "2027-01-14 1 change_plan yearly",
+    "2027-01-24 1 top_up",
+    "2027-01-27 1 change_plan premium",
+    "2027-02-10 1 sign_up premium",
+    "2027-02-28 0 pause(1)",
+    "2027-02-28 0 expire",
+    "2027-02-28 1 expire",
+    "2027-03-07 1 pause(3)",
+    "2027-03-17 0 change_plan standard",
+    "2027-03-18 0 replace",
+    "2027-03-20 0 run_out_of_funds",
+    "2027-03-21 0 change_plan premium",
+    "2027-03-29 0 top_up",
+  ]
+}
+
+// Returns how many choices 100 customers make in a year, and a checksum of them.
+fn sum_up_choices(seed: Int) -> Text {
+  var clock = populated(100, restless, seed)
+  choices = clock.run_a_year().filter_map(describe_choice)
+  "{choices.size} {crc.crc32(0, choices.join("\n"))}"
+}
+
+test sum_up_choices {
+  2027            => "3137 1810258533"
+  Int.min_value() => "3105 1385569834"
+}
+
+// Says who did what and when, without what it was billed.
+fn describe_choice(event: Event) -> Text? {
+  :action(action) = event.cause else return none
+  choice = match action {
+    :sign_up(plan) => "sign_up {plan.name}"
+    :change_plan(plan) => "change_plan {plan.name}"
+    :card(change) => "{change}"
+    else => "{action}"
+  }
+
+  "{event.date} {event.customer} {choice}"
+}
+
+test "no two customers live the same life, even under neighboring seeds" {
+  var lives = Set<List<Text>>()
+  for seed in 1..=3 {
+    var clock = populated(20, restless, seed)
+    happened = clock.run_a_year()
+    for number in 0..20 {
+      lives.add(happened.filter(event => event.customer == number).map(describe))
+    }
+  }
+
+  expect lives.size == 60
+}
+
+test "a customer's history doesn't depend on which call added them" {
+  var together = populated(5, restless), apart = populated(2, restless)
+  _ = apart.add_customers(3, restless)
+  expect apart.run_a_year() == together.run_a_year()
+}
+
+// Expects 1,200 draws, shared evenly among `choices`. The margin is about four standard deviations.
+fn expect_even_shares(draws: [Int], choices: [Int]) {
+  expect draws.size == 1200 and draws.all(draw => choices.has(draw))
+  for choice in choices {
+    share = 1200 * choices.count(other => other == choice) / choices.size
+    expect (draws.count(draw => draw == choice) - share).abs() < 65
+  }
+}
+
+test "a pause is as likely to have any length, from a month up to the longest" {
+  var clock = populated(1200, Habits { plans: [basic], sign_up: 1, pause: 1, longest_pause: 4 })
+  lengths = clock.advance_to(date("2027-01-02"))
+    .filter_map(event => if event.cause is :action(:pause(months)) {
+      some(Int(months))
+    } else {
+      none
+    })
+
+  expect_even_shares(lengths, [1, 2, 3, 4])
+}
+
+test "a card is as likely to have any life, from a month up to the longest" {
+  var clock = populated(1200, Habits { plans: [yearly], sign_up: 1, card_life: 3 })
+  expiries = clock.advance_to(date("2027-06-01")).filter(event => event.cause is :action(:card(_)))
+  expect_even_shares(expiries.map(event => event.date.month - 1), [1, 2, 3])
+}
+
+test "each entry in a list of plans is as likely as any other" {
+  plans = [basic, standard, premium, premium]
+  var clock = populated(1200, Habits { plans, sign_up: 1 })
+  invoices = clock.advance_to(date("2027-01-02")).filter_map(event => event.billing.issued)
+  expect_even_shares(invoices.map(invoice => invoice.total), plans.map(plan => plan.cents))
 }
 
 test "customers with no habits do nothing" {
