@@ -1,7 +1,8 @@
 import crc
 import time { Date }
-import ./calendar { Cents, Period }
-import ./events { CardChange, Invoice }
+import ./auditor { expect_rules_hold }
+import ./calendar { Cents }
+import ./events { CardChange }
 import ./helpers { basic, date, describe, premium, standard, week_of_grace, with_trial, yearly }
 import ./terms { Plan }
 
@@ -231,46 +232,31 @@ test "a card works through its last month, and its replacement expires too" {
   expect clock.advance_to(date("2027-05-01")).map(describe)[0] == "2027-04-30 expire"
 }
 
-// Checks the rules on the events that leave the clock, which the proofs stop short of.
-fn expect_rules_hold(history: [Event]) {
-  var billed = Map<Date, Int>(), watching: Text? = none, invoices = 0, paid = i128(0)
-  for event in history {
-    if event.billing.issued is some(invoice) {
-      invoices += 1
-      expect invoice.number == invoices
-      expect invoice.credit is not some(credit) or credit.cents <= paid
-      count_days(edit billed, invoice, 1)
-    }
-
-    if event.billing.voided is some(invoice) { count_days(edit billed, invoice, -1) }
-    if event.billing.payment is some(payment) and payment.is_paid { paid += payment.cents }
-    if event.access is some(change) {
-      expect change.from == watching and change.to != watching
-      watching = change.to
-    }
-
-    // A day that stands billed can be watched, and none is billed twice.
-    expect watching is not none or (billed.get(event.date) else 0) == 0
-    if event.billing.issued is not none { expect billed.all((_, times) => 0 <= times <= 1) }
-  }
-}
-
-fn count_days(edit billed: Map<Date, Int>, invoice: Invoice, sign: Int) {
-  count_period(edit billed, invoice.charge.days, sign)
-  if invoice.credit is some(credit) { count_period(edit billed, credit.days, -sign) }
-}
-
-fn count_period(edit billed: Map<Date, Int>, days: Period, change: Int) {
-  for day in days.from.through(days.until) {
-    if day < days.until { billed.get_or_insert(day, 0) += change }
-  }
-}
-
 test "the rules hold for customers who act by habit" (seed: Int) {
   var clock = populated(2, restless, seed)
-  happened = clock.run_a_year()
-  for number in 0..2 {
-    expect_rules_hold(happened.filter(event => event.customer == number))
+  clock.audit_until(date("2028-01-01"))
+}
+
+test "the rules hold from the end of a month, through a leap year, under odd policies" {
+  policy = each(
+    Policy {},
+    Policy { grace_days: 1, retry_days: [1] },
+    Policy { grace_days: 10, retry_days: [9, 2, 2] },
+    Policy { grace_days: 100, retry_days: [31, 70, 100] },
+  )
+  free = Plan { name: "free", cents: 0 }
+  quarterly = Plan { name: "quarterly", cents: 2500, months: 3 }
+  plans = [free, basic, standard, premium, with_trial, quarterly, Plan { ..quarterly, cents: 2999 }]
+  var clock = TestClock(date("2027-12-29"), policy, policy.grace_days)
+  _ = clock.add_customers(30, Habits { ..restless, plans, sign_up: 2, upgrade: 10, top_up: 40 })
+  clock.audit_until(date("2029-04-01"))
+}
+
+// The clock's customers mustn't have done anything yet.
+fn TestClock.audit_until(edit self, day: Date) {
+  happened = @advance_to(day)
+  for number in 0..@customers.size {
+    expect_rules_hold(happened.filter(event => event.customer == number), @policy, day)
   }
 }
 
@@ -311,5 +297,5 @@ test "the rules hold whatever a customer is told to do" (
     history += clock.act(ann, action) catch :refused(_) { continue }
   }
 
-  expect_rules_hold(history)
+  expect_rules_hold(history, policy, clock.today)
 }

@@ -1,0 +1,138 @@
+// Checks the rules on the events that leave the clock. It shares no code with the library or with
+// audit.stet, and works the rules out in other ways, so that one slip can't get past both.
+
+import time { Date }
+import ./calendar { Period }
+import ./events { AccessChange, Event, Invoice }
+import ./terms { Plan, Policy }
+
+// `history` is all that has happened to one customer, on a clock that now stands on `today`.
+pub fn expect_rules_hold(history: [Event], policy: Policy, today: Date) {
+  expect_days_billed_once(history)
+  expect_periods_follow_on(history)
+  expect_access_is_rightful(history, policy, today)
+}
+
+fn expect_days_billed_once(history: [Event]) {
+  var billed = Map<Date, Int>(), watching: Text? = none, invoices = 0, paid = i128(0)
+  for event in history {
+    if event.billing.issued is some(invoice) {
+      invoices += 1
+      expect invoice.number == invoices
+      expect invoice.credit is not some(credit) or credit.cents <= paid
+      count_days(edit billed, invoice, 1)
+    }
+
+    if event.billing.voided is some(invoice) { count_days(edit billed, invoice, -1) }
+    if event.billing.payment is some(payment) and payment.is_paid { paid += payment.cents }
+    if event.access is some(change) {
+      expect change.from == watching and change.to != watching
+      watching = change.to
+    }
+
+    // A day that stands billed can be watched, and none is billed twice.
+    expect watching is not none or (billed.get(event.date) else 0) == 0
+    if event.billing.issued is not none { expect billed.all((_, times) => 0 <= times <= 1) }
+  }
+}
+
+fn count_days(edit billed: Map<Date, Int>, invoice: Invoice, sign: Int) {
+  count_period(edit billed, invoice.charge.days, sign)
+  if invoice.credit is some(credit) { count_period(edit billed, credit.days, -sign) }
+}
+
+fn count_period(edit billed: Map<Date, Int>, days: Period, change: Int) {
+  for day in days.from.through(days.until) {
+    if day < days.until { billed.get_or_insert(day, 0) += change }
+  }
+}
+
+// Counts every billing date in whole months from the day that billing began, so none can drift.
+fn expect_periods_follow_on(history: [Event]) {
+  var chosen: Plan? = none, began: Date? = none, months_done = 0, pause = 0
+  for event in history {
+    is_void = event.billing.voided is not none
+    match event.cause {
+      :action(:sign_up(plan)) => chosen = plan
+      :action(:change_plan(plan)) if not is_void => chosen = plan
+      :action(:pause(months)) => pause = months
+      :action(:cancel | :resume) if not is_void => pause = 0
+      else => {}
+    }
+
+    invoice = event.billing.issued else continue
+    if event.cause is :action(:sign_up(_)) | :timer(:trial_end) {
+      began = event.date
+      months_done = 0
+      pause = 0
+    }
+
+    first = began else panic("an invoice came before billing began")
+    plan = chosen else panic("an invoice came before any plan was chosen")
+    var start = months_done, length = Int(plan.months)
+    match event.cause {
+      :action(:change_plan(_)) => length = 0
+      :action(:resume) => while months_after(first, start + 1) <= event.date { start += 1 }
+      :timer(:pause_end) => start += replace(edit pause, 0)
+      else => {}
+    }
+
+    from = if event.cause is :action(_) { event.date } else { months_after(first, start) }
+    expect invoice.charge.days == Period { from, until: months_after(first, start + length) }
+    if not is_void { months_done = start + length }
+  }
+}
+
+fn months_after(day: Date, months: Int) -> Date {
+  day.plus_months(months) else panic("it's in the calendar")
+}
+
+// Some days on which a customer may watch.
+data Right { from: Date, days: Int }
+
+// What gives a customer the right to watch.
+data Rights { earned: List<Right> = [], grace: Right? = none }
+
+fn Right.covers(self, day: Date) -> Bool { 0 <= time.days_between(@from, day) < @days }
+
+fn Rights.cover(self, day: Date) -> Bool {
+  @earned.any(right => right.covers(day)) or (@grace is some(grace) and grace.covers(day))
+}
+
+// Goes through every day, since access that should have ended leaves no event to look at.
+fn expect_access_is_rightful(history: [Event], policy: Policy, today: Date) {
+  first = history.first() else return
+  var rights = Rights {}, owed: Invoice? = none, is_watching = false, done = 0
+  for day in first.date.through(today) {
+    while history.get(done) is some(event) and event.date == day {
+      done += 1
+      if event.cause is :action(_) { expect is_watching == rights.cover(day) }
+      if event.billing.issued is some(invoice) {
+        owed = invoice
+        if event.cause is :timer(_) { rights.grace = Right { from: day, days: policy.grace_days } }
+      } else if event.cause is :action(:sign_up(plan)) {
+        rights.earned.push(Right { from: day, days: plan.trial_days })
+      }
+
+      if owed is some(invoice) and (invoice.total == 0 or event.billing.payment?.is_paid == true) {
+        days = invoice.charge.days
+        rights.earned.push(Right {
+          from: days.from,
+          days: time.days_between(days.from, days.until),
+        })
+
+        rights.grace = none
+        owed = none
+      }
+
+      if event.access is some(change) {
+        is_watching = change.to is not none
+        expect is_watching or not rights.cover(day)
+      }
+    }
+
+    expect is_watching == rights.cover(day)
+  }
+
+  expect done == history.size
+}
