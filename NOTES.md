@@ -1,22 +1,17 @@
 # Notes
 
 ## Open questions
-SPEC.md is a brief, and these are the places where it could be read another way.
-
-1. **Which day does a subscription that had a trial return to?** The day on which the trial ended,
-   since that's when billing began. A 14-day trial from January 17 bills on the 31st, and one from
-   January 31 bills on the 14th.
-2. **What do "the cents paid" limit?** Each credit is at most the cents that the card has paid for
-   that billing period so far, and no invoice's total is negative. Two upgrades in one period credit
-   the same money twice, as it moves from plan to plan, so the credit lines alone can add up to more
-   than the card paid. Nothing is ever paid out.
-3. **Is a day billed twice if its first invoice was void, or credited?** No. A customer who lapses
-   and comes back in the same month is billed for days that the void invoice also named. An upgrade
-   credits exactly the days that it charges again.
+**Is it right that some credits are a cent less than "price × days left ÷ days in the period"?** The
+owner limits a credit to the share that still stands paid for its days, and that's taken here to be
+an exact share of the cents on the paid invoice. A customer who was charged 666 for the last 20 days
+of a 1,000-cent April, and upgrades with 15 left, has 499.5 standing, and is credited 499. If the
+owner meant a share of the plan's price, it would be 500. The smaller credit meets both readings.
+They can differ only for an upgrade that follows another, or an early resume, in the same period.
 
 ## Rules that must always hold
 1. No day of service is billed twice.
-2. A credit is never more than the cents that were paid.
+2. A credit is never more than the cents that the card has paid for that billing period, nor more
+   than the share that still stands paid for the unused days that it names.
 3. A subscription begun on the thirty-first returns to that date after a shorter month.
 4. Access ends only when paid time, any trial and any grace period have run out, and it does end
    then.
@@ -24,6 +19,14 @@ SPEC.md is a brief, and these are the places where it could be read another way.
 6. The same plans, habits and seed give the same history, however the clock is stepped.
 
 ## Other rules
+- After a trial, the billing day is the day on which the trial ended. A 14-day trial from January 17
+  bills on the 31st, and one from January 31 bills on the 14th.
+- Credits are limited one at a time. Two upgrades in one period credit the same money twice, as it
+  moves from plan to plan, so the credit lines alone can add up to more than the card paid. No
+  invoice's total is negative, and nothing is ever paid out.
+- A day isn't billed twice if its first invoice was void, or credited. A customer who lapses and
+  comes back in the same month is billed for days that the void invoice also named. An upgrade
+  credits exactly the days that it charges again.
 - Days are whole, with no time zones. On each day, every customer's timers run, then any scripted
   actions, and then every customer's habits.
 - A card expires at the end of its month's last day, and the event has that date.

@@ -65,8 +65,9 @@ report. Smaller steps give the same history in far less memory.
   stays through plan changes, pauses and late payments.
 - **A trial** is only for a customer's first subscription. Changing plan during it is free.
 - **An upgrade,** which is a move to a dearer plan of the same length, takes effect at once. Its
-  invoice charges the rest of the period on the new plan and credits it on the old one. Each line is
-  the price × days left ÷ days in the period, rounded down, and today counts as a day left.
+  invoice charges the rest of the period on the new plan and credits it on the old one. The charge
+  is the price × days left ÷ days in the period. The credit is the latest paid charge × days left ÷
+  days in that charge. Both are rounded down, and today counts as a day left.
 - **Any other change of plan, a pause or a cancellation** waits until the paid time runs out.
 - **A pause** lasts whole months, with no access. Resuming early is billed from that day, as a share
   of the period that began on the latest billing date.
@@ -81,7 +82,8 @@ report. Smaller steps give the same history in far less memory.
 These are proved of the events that a customer's account logs, for any plans, grace period and
 actions. They're stated in account.stet, in the terms of audit.stet.
 - No day stands billed twice, once credits and void invoices are taken off.
-- Each credit is at most what the card has paid for that billing period, and no total is negative.
+- A credit is only for paid days from today on, and is at most their exact share of the latest paid
+  charge. It's also at most what the card has paid for that billing period, and no total is negative.
 - Every invoice runs up to the billing day, or the end of a shorter month, and every renewal begins
   there too.
 - No event ends access while paid time, a trial or an unpaid invoice's grace period is left. Once a

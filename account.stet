@@ -36,7 +36,7 @@ pub type Account {
 
   // These carry the proofs from one event to the next.
   claim is_well_formed(@subscription, @today)
-  claim matches_books(@subscription, @today, books(@history))
+  claim matches_books(@subscription, books(@history))
   claim matches_access(@subscription, @today, books(@history))
   claim every day: Date {
     matches_billing(@subscription, @today, day, times_billed(@history, day))

@@ -184,6 +184,28 @@ test "an upgrade credits the days that it charges again" {
     == ["2027-05-01 period_end, #4 premium 2027-05-01..2027-06-01 2200, paid 2200"]
 }
 
+test "a credit is a share of what was paid, and not of the plan's price" {
+  var account = signed_up("2027-04-01", Plan { name: "free", cents: 0 })
+  _ = account.waits_until("2027-04-11")
+  expect account.does(:change_plan(basic))[0].contains("basic 2027-04-11..2027-05-01 666,")
+
+  // Half of basic's price is 500, but 15 of the 20 days that cost 666 come to 499.5.
+  _ = account.waits_until("2027-04-16")
+  expect account.does(:change_plan(standard)) == [
+    "2027-04-16 change_plan, #3 standard 2027-04-16..2027-05-01 750, "
+      + "credit basic 2027-04-16..2027-05-01 499, paid 251, watch standard",
+  ]
+}
+
+test "a credit after an early resume is a share of what was paid too" {
+  var account = paused()
+  _ = account.waits_until("2027-03-21")
+  expect account.does(:resume)[0].contains("basic 2027-03-21..2027-03-31 322,")
+  _ = account.waits_until("2027-03-27")
+  expect account.does(:change_plan(standard))[0]
+    .contains("credit basic 2027-03-27..2027-03-31 128,")
+}
+
 test "an upgrade that's declined leaves the old plan" {
   var account = signed_up("2027-04-01", basic)
   _ = account.does(:card(:expire))

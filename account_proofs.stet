@@ -5,9 +5,13 @@ part of account
 spec fn is_well_formed(subscription: Subscription, today: Date) -> Bool {
   match subscription {
     :paid(paid) => is_on_billing_day(paid.term.period.until, paid.term.billing_day)
+      and paid.term.period.from <= paid.billed_from <= today
     :overdue(overdue) => is_on_billing_day(overdue.term.period.until, overdue.term.billing_day)
       and overdue.term.period.from <= today
       and overdue.invoice.charge.days == overdue.term.period
+      and overdue.invoice.charge.plan == overdue.term.plan.name
+      and overdue.invoice.charge.cents == overdue.term.plan.cents
+      and overdue.term.period.from < overdue.term.period.until
       and overdue.invoice.credit is none
     :paused(paused) => is_on_billing_day(paused.until, paused.billing_day)
     else => true
@@ -32,13 +36,16 @@ spec fn matches_billing(subscription: Subscription, today: Date, day: Date, time
   }
 }
 
-spec fn matches_books(subscription: Subscription, today: Date, totals: Books) -> Bool {
+spec fn matches_books(subscription: Subscription, totals: Books) -> Bool {
   match subscription {
     :paid(paid) => totals.unpaid is none
       and totals.billing_day == paid.term.billing_day
-      and totals.paid_until == paid.term.period.until
-      and (today >= paid.term.period.until
-        or paid.term.period.share(paid.term.plan.cents, today) <= totals.period_cents)
+      and totals.paid is some(charge)
+      and charge.plan == paid.term.plan.name
+      and charge.days.from == paid.billed_from
+      and charge.days.until == paid.term.period.until
+      and charge.cents == paid.term.period.share(paid.term.plan.cents, paid.billed_from)
+      and charge.cents <= totals.period_cents
     :overdue(overdue) => totals.unpaid == some((overdue.invoice, overdue.since))
       and totals.billing_day == overdue.term.billing_day
       and totals.period_cents == 0

@@ -3,7 +3,7 @@
 
 import time { Date }
 import ./calendar { Period, is_on_billing_day }
-import ./events { AccessChange, Event, Invoice }
+import ./events { AccessChange, Event, Invoice, Line }
 
 // How many times `day` stands billed, after credits and voids.
 pub spec fn times_billed(history: [Event], day: Date) -> Int {
@@ -24,14 +24,16 @@ spec fn count_in(days: Period, day: Date) -> Int {
   if days.from <= day < days.until { 1 } else { 0 }
 }
 
+spec fn day_count(days: Period) -> Int { time.epoch_day(days.until) - time.epoch_day(days.from) }
+
 // What a history adds up to.
 pub spec data Books {
   // The plan that the customer may watch.
   watching: Text? = none,
   // The day on which their trial began, and its length.
   trial: (Date, Int)? = none,
-  // The day after the last one that's paid for.
-  paid_until: Date? = none,
+  // The latest charge that was paid.
+  paid: Line? = none,
   // The invoice that's neither paid nor void, and the day that it was issued.
   unpaid: (Invoice, Date)? = none,
   // What the card has paid for the latest billing period.
@@ -62,7 +64,7 @@ pub spec fn Books.after(self, event: Event) -> Books {
   cents = if event.billing.payment is some(payment) and payment.is_paid { payment.cents } else { 0 }
   next.period_cents += cents
   if next.unpaid is some((invoice, _)) and cents == invoice.total {
-    next.paid_until = invoice.charge.days.until
+    next.paid = invoice.charge
     next.unpaid = none
   }
 
@@ -70,12 +72,17 @@ pub spec fn Books.after(self, event: Event) -> Books {
   next
 }
 
-// A credit is for paid days, and is no more than the card has paid for that period. It's never more
-// than the charge beside it either.
+// A credit is for the days of the latest paid charge that are still to come, and is no more than
+// their exact share of that charge. Nor is it more than the card has paid for that period, or than
+// the charge beside it.
 pub spec fn is_credit_covered(before: Books, event: Event) -> Bool {
   invoice = event.billing.issued else return true
   credit = invoice.credit else return invoice.total == invoice.charge.cents
-  before.paid_until == credit.days.until
+  paid = before.paid else return false
+  credit.plan == paid.plan
+    and credit.days == Period { from: event.date, until: paid.days.until }
+    and count_in(paid.days, event.date) == 1
+    and credit.cents * day_count(paid.days) <= paid.cents * day_count(credit.days)
     and credit.cents <= before.period_cents
     and invoice.total == invoice.charge.cents - credit.cents
 }
@@ -94,7 +101,7 @@ pub spec fn Books.is_entitled(self, day: Date, grace_days: Int) -> Bool {
 }
 
 pub spec fn Books.is_paid_for(self, day: Date) -> Bool {
-  @paid_until is some(until) and day < until
+  @paid is some(paid) and day < paid.days.until
 }
 
 pub spec fn Books.is_in_trial(self, day: Date) -> Bool {

@@ -3,28 +3,27 @@
 
 import time { Date }
 import ./calendar { Period }
-import ./events { AccessChange, Event, Invoice }
+import ./events { Event, Invoice, Line }
 import ./terms { Plan, Policy }
 
 // `history` is all that has happened to one customer, on a clock that now stands on `today`.
 pub fn expect_rules_hold(history: [Event], policy: Policy, today: Date) {
   expect_days_billed_once(history)
+  expect_credits_are_covered(history)
   expect_periods_follow_on(history)
   expect_access_is_rightful(history, policy, today)
 }
 
 fn expect_days_billed_once(history: [Event]) {
-  var billed = Map<Date, Int>(), watching: Text? = none, invoices = 0, paid = i128(0)
+  var billed = Map<Date, Int>(), watching: Text? = none, invoices = 0
   for event in history {
     if event.billing.issued is some(invoice) {
       invoices += 1
       expect invoice.number == invoices
-      expect invoice.credit is not some(credit) or credit.cents <= paid
       count_days(edit billed, invoice, 1)
     }
 
     if event.billing.voided is some(invoice) { count_days(edit billed, invoice, -1) }
-    if event.billing.payment is some(payment) and payment.is_paid { paid += payment.cents }
     if event.access is some(change) {
       expect change.from == watching and change.to != watching
       watching = change.to
@@ -46,6 +45,38 @@ fn count_period(edit billed: Map<Date, Int>, days: Period, change: Int) {
     if day < days.until { billed.get_or_insert(day, 0) += change }
   }
 }
+
+// `standing` is the latest charge that was paid, and `from_card` is all that the card has paid for
+// its billing period.
+fn expect_credits_are_covered(history: [Event]) {
+  var standing: Line? = none, owed: Invoice? = none, from_card = i128(0)
+  for event in history {
+    if event.billing.issued is some(invoice) {
+      owed = invoice
+      expect invoice.total == invoice.charge.cents - (invoice.credit?.cents else 0)
+      if invoice.credit is some(credit) {
+        paid = standing else panic("a credit came before any payment")
+        expect credit.plan == paid.plan
+        expect credit.days == Period { from: event.date, until: paid.days.until }
+        expect credit.cents <= from_card
+        expect i128(credit.cents) * day_count(paid.days)
+          <= i128(paid.cents) * day_count(credit.days)
+      }
+    }
+
+    if owed is some(invoice) and settles(event, invoice) {
+      from_card = i128(invoice.total) + if invoice.credit is none { 0 } else { from_card }
+      standing = invoice.charge
+      owed = none
+    }
+  }
+}
+
+fn settles(event: Event, invoice: Invoice) -> Bool {
+  invoice.total == 0 or event.billing.payment?.is_paid == true
+}
+
+fn day_count(days: Period) -> Int { time.days_between(days.from, days.until) }
 
 // Counts every billing date in whole months from the day that billing began, so none can drift.
 fn expect_periods_follow_on(history: [Event]) {
@@ -114,13 +145,9 @@ fn expect_access_is_rightful(history: [Event], policy: Policy, today: Date) {
         rights.earned.push(Right { from: day, days: plan.trial_days })
       }
 
-      if owed is some(invoice) and (invoice.total == 0 or event.billing.payment?.is_paid == true) {
+      if owed is some(invoice) and settles(event, invoice) {
         days = invoice.charge.days
-        rights.earned.push(Right {
-          from: days.from,
-          days: time.days_between(days.from, days.until),
-        })
-
+        rights.earned.push(Right { from: days.from, days: day_count(days) })
         rights.grace = none
         owed = none
       }

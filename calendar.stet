@@ -67,3 +67,32 @@ pub fn Period.prorate(self, price: Cents, day: Date) -> Cents {
   whole = time.days_between(@from, @until)
   price.mul_div(left, whole, :floor) else panic("a share is no more than the whole")
 }
+
+// Rounding down twice gives no more than rounding down once.
+pub proof fn share_of_share(period: Period, price: Int, first: Date, day: Date) {
+  require price >= 0, period.from <= first <= day < period.until
+  claim Period { from: first, until: period.until }.share(period.share(price, first), day)
+    <= period.share(price, day)
+
+  until = time.epoch_day(period.until)
+  rounds_down_twice(
+    price,
+    until - time.epoch_day(period.from),
+    until - time.epoch_day(first),
+    until - time.epoch_day(day),
+  )
+}
+
+proof fn rounds_down_twice(price: Int, whole: Int, part: Int, left: Int) {
+  require price >= 0, whole > 0, part > 0, left >= 0
+  claim price * part / whole * left / part <= price * left / whole
+
+  paid = price * part / whole
+  credit = paid * left / part
+  prove paid * whole <= price * part
+  prove credit * part <= paid * left
+  prove credit * part * whole <= paid * left * whole
+  prove paid * whole * left <= price * part * left
+  prove credit * whole * part <= price * left * part
+  prove credit * whole <= price * left
+}

@@ -23,6 +23,12 @@ pub type Cause = action(Action) | timer(Timer)
 // Some days of a plan, and their price.
 pub data Line { plan: Text, days: Period, cents: Cents }
 
+// Returns the days from `day` on, with their share of the price.
+pub fn Line.rest_from(take self, day: Date) -> Line {
+  cents = @days.prorate(@cents, day)
+  Line { ..self, days: Period { from: day, until: @days.until }, cents }
+}
+
 // Each customer's invoices are numbered from 1. Only an upgrade has a credit, which is for the old
 // plan on the same days. The total is the charge less the credit.
 pub data Invoice { number: Int, charge: Line, credit: Line? = none, total: Cents }

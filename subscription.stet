@@ -2,7 +2,7 @@
 // subscription and what was billed.
 
 import time { Date }
-import ./calendar { ClockDate, Months, Period, billing_date, period_around }
+import ./calendar { ClockDate, Months, Period, billing_date, period_around, share_of_share }
 import ./events { Action, Billing, Invoice, Line, Payment, Refusal, Timer }
 import ./terms { DayCount, Plan, Policy, is_upgrade }
 
@@ -10,7 +10,10 @@ pub type Subscription = unsubscribed | trial(Trial) | paid(Paid) | overdue(Overd
 
 // A trial keeps its length if the plan changes.
 pub data Trial { plan: Plan, started: Date, days: DayCount, is_leaving: Bool = false }
-pub data Paid { term: Term, next_plan: Plan? = none, ending: Ending = :renew }
+
+// The term's plan was charged from `billed_from`, which is partway through its period after an
+// upgrade or an early resume.
+pub data Paid { term: Term, billed_from: Date, next_plan: Plan? = none, ending: Ending = :renew }
 
 // A renewal that was declined, in its grace period.
 pub data Overdue {
@@ -113,7 +116,7 @@ fn Subscription.sign_up(self, plan: Plan, facts: Facts) -> Step {
   }
 
   term = term_around(facts.today, plan, facts.today.day)
-  pay_now(invoice_for(term, facts.today, facts), facts, Paid { term }, if_declined: self)
+  pay_now(invoice_for(term, facts.today, facts), term, facts, if_declined: self)
 }
 
 fn Subscription.change_plan(self, plan: Plan, facts: Facts) -> Step {
@@ -138,11 +141,16 @@ fn upgrade(paid: Paid, plan: Plan, facts: Facts) -> Step {
   claim result.billing.issued is some(invoice) and invoice.credit?.days == invoice.charge.days
 
   term = Term { ..paid.term, plan }
-  credit = paid.term.rest_from(facts.today)
+
+  // A share of the old plan's price could come to a cent more than this share of what was paid.
+  credit = paid.term.rest_from(paid.billed_from).rest_from(facts.today)
   charge = term.rest_from(facts.today)
 
   // Rounding can't make the dearer plan cost less, so an invoice never pays money out.
-  prove charge.cents >= credit.cents
+  prove charge.cents >= credit.cents by {
+    share_of_share(term.period, paid.term.plan.cents, paid.billed_from, facts.today)
+  }
+
   invoice = Invoice {
     number: facts.next_invoice,
     charge,
@@ -150,7 +158,7 @@ fn upgrade(paid: Paid, plan: Plan, facts: Facts) -> Step {
     total: charge.cents - credit.cents,
   }
 
-  pay_now(invoice, facts, Paid { term, ending: paid.ending }, if_declined: :paid(paid))
+  pay_now(invoice, term, facts, if_declined: :paid(paid), ending: paid.ending)
 }
 
 // The pause begins when the paid time runs out.
@@ -182,7 +190,7 @@ fn Subscription.resume(self, facts: Facts) -> Step {
     :unsubscribed => fail Refusal.not_subscribed
     :paused(paused) => {
       term = term_around(facts.today, paused.plan, paused.billing_day)
-      pay_now(invoice_for(term, facts.today, facts), facts, Paid { term }, if_declined: self)
+      pay_now(invoice_for(term, facts.today, facts), term, facts, if_declined: self)
     }
     :trial(trial) if trial.is_leaving => Step { next: :trial(Trial { ..trial, is_leaving: false }) }
     :paid(paid) if paid.ending != :renew => Step { next: :paid(Paid { ..paid, ending: :renew }) }
@@ -218,19 +226,25 @@ fn term_around(day: Date, plan: Plan, billing_day: time.Day) -> Term {
 
 // Prices the days from `day` to the end of the term.
 fn Term.rest_from(self, day: Date) -> Line {
-  days = Period { from: day, until: @period.until }
-  Line { plan: @plan.name, days, cents: @period.prorate(@plan.cents, day) }
+  Line { plan: @plan.name, days: @period, cents: @plan.cents }.rest_from(day)
 }
 
 // Issues an invoice that gets one attempt, and is void if that's declined.
 fn pay_now(
   take invoice: Invoice,
+  take term: Term,
   facts: Facts,
-  take bought: Paid,
   if_declined: Subscription,
+  ending: Ending = :renew,
 ) -> Step {
   billing = issue(invoice, facts)
-  if can_pay(invoice, facts) { return Step { next: :paid(bought), billing } }
+  if can_pay(invoice, facts) {
+    return Step {
+      next: :paid(Paid { term, billed_from: invoice.charge.days.from, ending }),
+      billing,
+    }
+  }
+
   Step { next: if_declined, billing: Billing { ..billing, voided: invoice } }
 }
 
@@ -238,7 +252,7 @@ fn pay_now(
 fn renew(take term: Term, facts: Facts) -> Step {
   invoice = invoice_for(term, term.period.from, facts)
   if can_pay(invoice, facts) or facts.grace_days == 0 {
-    return pay_now(invoice, facts, Paid { term }, if_declined: :unsubscribed)
+    return pay_now(invoice, term, facts, if_declined: :unsubscribed)
   }
 
   overdue = Overdue { term, invoice, since: facts.today, last_attempt: facts.today }
@@ -247,7 +261,8 @@ fn renew(take term: Term, facts: Facts) -> Step {
 
 fn retry(overdue: Overdue, facts: Facts) -> Step {
   next: Subscription = if can_pay(overdue.invoice, facts) {
-    :paid(Paid { term: overdue.term, ending: if overdue.is_leaving { :leave } else { :renew } })
+    ending: Ending = if overdue.is_leaving { :leave } else { :renew }
+    :paid(Paid { term: overdue.term, billed_from: overdue.term.period.from, ending })
   } else {
     :overdue(Overdue { ..overdue, last_attempt: facts.today })
   }

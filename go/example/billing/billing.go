@@ -67,6 +67,8 @@ type account struct {
 	plan, nextPlan Plan
 	billingDay     int
 	from, until    time.Time // the current period, and for a trial or a pause just its end
+	paidFrom       time.Time // the first day of the latest charge
+	paidCents      int64
 	declinedOn     time.Time
 	pauseMonths    int
 	canceling      bool
@@ -109,7 +111,7 @@ func (s *System) ChangePlan(customer int, plan Plan) {
 	case s.Bug == FullCredit:
 		s.sell(a, plan, a.from, a.until, a.plan.Cents)
 	default:
-		s.sell(a, plan, a.from, a.until, s.prorate(a.plan, a.from, a.until))
+		s.sell(a, plan, a.from, a.until, s.prorate(a.paidCents, a.paidFrom, a.until))
 	}
 	s.become(a, a.status)
 }
@@ -169,6 +171,7 @@ func (s *System) renew(a *account) {
 		a.billingDay = a.until.Day()
 	}
 	a.from, a.until = a.until, s.monthsOn(a, a.until, a.plan.Months)
+	a.paidFrom, a.paidCents = a.from, a.plan.Cents
 	switch {
 	case s.bill(a, Invoice{Plan: a.plan.Name, From: a.from, Until: a.until, Charge: a.plan.Cents}):
 		s.become(a, active)
@@ -206,12 +209,13 @@ func (s *System) writeOff(a *account) {
 
 // sell bills what's left of a period, and moves the customer to it if they pay.
 func (s *System) sell(a *account, plan Plan, from, until time.Time, credit int64) bool {
-	charge := s.prorate(plan, from, until)
+	charge := s.prorate(plan.Cents, from, until)
 	if !s.bill(a, Invoice{Plan: plan.Name, From: s.Today, Until: until, Charge: charge, Credit: credit}) {
 		s.World.Void(a.id, a.invoices)
 		return false
 	}
 	a.plan, a.nextPlan, a.from, a.until = plan, plan, from, until
+	a.paidFrom, a.paidCents = s.Today, charge
 	return true
 }
 
@@ -235,8 +239,8 @@ func (s *System) become(a *account, status status) {
 	}
 }
 
-func (s *System) prorate(plan Plan, from, until time.Time) int64 {
-	return plan.Cents * daysBetween(s.Today, until) / daysBetween(from, until)
+func (s *System) prorate(cents int64, from, until time.Time) int64 {
+	return cents * daysBetween(s.Today, until) / daysBetween(from, until)
 }
 
 // monthsOn returns the customer's billing date in a later or earlier month.
