@@ -12,7 +12,8 @@ They can differ only for an upgrade that follows another, or an early resume, in
 1. No day of service is billed twice.
 2. A credit is never more than the cents that the card has paid for that billing period, nor more
    than the share that still stands paid for the unused days that it names.
-3. A subscription begun on the thirty-first returns to that date after a shorter month.
+3. A subscription begun on the thirty-first returns to that date after a shorter month. Each period
+   is as long as its plan says, and follows the last with no gap, except for a pause.
 4. Access ends only when paid time, any trial and any grace period have run out, and it does end
    then.
 5. Every invoice and every change in access comes with the event that caused it.

@@ -86,10 +86,13 @@ actions. They're stated in account.stet, in the terms of audit.stet.
   charge. It's also at most what the card has paid for that billing period, and no total is negative.
 - Every invoice runs up to the billing day, or the end of a shorter month, and every renewal begins
   there too.
+- Every invoice is for the plan that the customer chose, and a whole period has that plan's length
+  and price. Unless they've canceled or paused, the end of a period brings a renewal, which begins
+  where the paid time ended. After a pause, it begins just as many months later as they asked.
 - No event ends access while paid time, a trial or an unpaid invoice's grace period is left. Once a
   day's timers have run, and after each action, the customer has access exactly if one of those is.
 
-The rest is only tested: which actions are accepted, the amounts and lengths on invoices, which plan
+The rest is only tested: which actions are accepted, the exact amounts for part of a period, which plan
 a customer can watch, the days of retries, habits, repeating a seed, and passing the events through
 the clock to Go. Most of it is compared with the example's billing system, over thousands of customer
 years. Arguments' ranges are checked on each call.

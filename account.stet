@@ -4,7 +4,7 @@ part account_proofs
 
 import time { Date }
 import ./audit {
-  Books, books, ends_access_fairly, is_credit_covered, keeps_billing_day, times_billed,
+  Books, books, ends_access_fairly, follows_on, is_credit_covered, keeps_billing_day, times_billed,
 }
 import ./calendar { ClockDate, is_on_billing_day }
 import ./card { Card, changed_card }
@@ -29,6 +29,8 @@ pub type Account {
   claim every at, event in @history { is_credit_covered(books(@history[..at]), event) }
   // **A subscription returns to its billing day after a shorter month.**
   claim every at, event in @history { keeps_billing_day(books(@history[..at]), event) }
+  // **Each period is as long as its plan says, and follows the last with no gap but a pause.**
+  claim every at, event in @history { follows_on(books(@history[..at]), event) }
   // **Access ends only when paid time, any trial and any grace period have run out.**
   claim every at, event in @history {
     ends_access_fairly(books(@history[..at]), event, @policy.grace_days)
@@ -37,6 +39,7 @@ pub type Account {
   // These carry the proofs from one event to the next.
   claim is_well_formed(@subscription, @today)
   claim matches_books(@subscription, books(@history))
+  claim matches_requests(@subscription, books(@history))
   claim matches_access(@subscription, @today, books(@history))
   claim every day: Date {
     matches_billing(@subscription, @today, day, times_billed(@history, day))

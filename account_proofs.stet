@@ -56,6 +56,22 @@ spec fn matches_books(subscription: Subscription, totals: Books) -> Bool {
   }
 }
 
+spec fn matches_requests(subscription: Subscription, totals: Books) -> Bool {
+  match subscription {
+    :unsubscribed => totals.request is not :pause(_)
+    :trial(trial) => totals.chosen == trial.plan
+      and totals.request == if trial.is_leaving { :leave } else { :renew }
+    :paid(paid) => totals.chosen == (paid.next_plan else paid.term.plan) and match paid.ending {
+      :renew => totals.request is :renew
+      :pause(months) => totals.request is :pause(asked) and asked == months
+      :leave => totals.request is :leave
+    }
+    :overdue(overdue) => totals.chosen == overdue.term.plan
+      and totals.request == if overdue.is_leaving { :leave } else { :renew }
+    :paused(paused) => totals.chosen == paused.plan and totals.is_end_of_pause(paused.until)
+  }
+}
+
 spec fn matches_access(subscription: Subscription, today: Date, totals: Books) -> Bool {
   totals.watching == subscription.access()
     and (subscription is :paid(_) or not totals.is_paid_for(today))

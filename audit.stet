@@ -4,6 +4,7 @@
 import time { Date }
 import ./calendar { Period, is_on_billing_day }
 import ./events { AccessChange, Event, Invoice, Line }
+import ./terms { Plan }
 
 // How many times `day` stands billed, after credits and voids.
 pub spec fn times_billed(history: [Event], day: Date) -> Int {
@@ -40,7 +41,13 @@ pub spec data Books {
   period_cents: Int = 0,
   // The day of the month on which the latest subscription was first billed.
   billing_day: Int = 0,
+  // The plan that the customer last asked for, unless its invoice was declined.
+  chosen: Plan? = none,
+  // What they last asked to happen when their time runs out. A pause stays here until it's over.
+  request: Request = :renew,
 }
+
+pub spec type Request = renew | pause(Int) | leave
 
 pub spec fn books(history: [Event]) -> Books {
   last = history.last() else return Books {}
@@ -68,7 +75,22 @@ pub spec fn Books.after(self, event: Event) -> Books {
     next.unpaid = none
   }
 
-  if event.billing.voided is not none { next.unpaid = none }
+  is_void = event.billing.voided is not none
+  if is_void { next.unpaid = none }
+
+  match event.cause {
+    :action(:sign_up(plan)) => {
+      next.chosen = plan
+      next.request = :renew
+    }
+    :action(:change_plan(plan)) if not is_void => next.chosen = plan
+    :action(:pause(months)) => next.request = :pause(months)
+    :action(:cancel) => next.request = :leave
+    :action(:resume) if not is_void => next.request = :renew
+    :timer(:pause_end) => next.request = :renew
+    else => {}
+  }
+
   next
 }
 
@@ -93,6 +115,51 @@ pub spec fn keeps_billing_day(before: Books, event: Event) -> Bool {
   billing_day = before.after(event).billing_day
   is_on_billing_day(invoice.charge.days.until, billing_day)
     and (event.cause is :action(_) or is_on_billing_day(invoice.charge.days.from, billing_day))
+}
+
+// An invoice is for the plan that the customer chose, and for that plan's months. A renewal begins
+// on the day that the paid time ended, or just as many months later as they paused for. With
+// `keeps_billing_day`, this fixes both ends of every invoice.
+pub spec fn follows_on(before: Books, event: Event) -> Bool {
+  invoice = event.billing.issued
+    else return event.cause is not :timer(:period_end) or before.request is not :renew
+
+  asked_for = if event.cause is :action(:sign_up(plan) | :change_plan(plan)) {
+    some(plan)
+  } else {
+    before.chosen
+  }
+
+  plan = asked_for else return false
+  days = invoice.charge.days
+  months = months_between(days.from, days.until)
+  is_whole = months == plan.months and invoice.charge.cents == plan.cents
+  invoice.charge.plan == plan.name and match event.cause {
+    :action(:sign_up(_)) | :timer(:trial_end) => is_whole and days.from == event.date
+    :timer(:period_end) => is_whole and before.paid is some(paid) and days.from == paid.days.until
+    :timer(:pause_end) => is_whole and before.is_end_of_pause(days.from)
+    :action(:change_plan(_)) => invoice.credit?.days == days
+    // The period began last month if this month's billing date is still to come.
+    :action(:resume) => days.from == event.date
+      and months
+        == plan.months - if is_before_billing_day(event.date, before.billing_day) { 1 } else { 0 }
+    else => false
+  }
+}
+
+pub spec fn Books.is_end_of_pause(self, day: Date) -> Bool {
+  @request is :pause(months)
+    and @paid is some(paid)
+    and months_between(paid.days.until, day) == months
+    and is_on_billing_day(day, @billing_day)
+}
+
+spec fn is_before_billing_day(day: Date, billing_day: Int) -> Bool {
+  day.day < billing_day and not is_on_billing_day(day, billing_day)
+}
+
+spec fn months_between(from: Date, until: Date) -> Int {
+  (until.year - from.year) * 12 + until.month - from.month
 }
 
 // Whether the customer has a right to watch on `day`.

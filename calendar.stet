@@ -40,6 +40,8 @@ pub fn period_around(day: Date, months: Months, billing_day: time.Day) -> Period
   claim is_on_billing_day(result.from, billing_day) and is_on_billing_day(result.until, billing_day)
   claim month_number(result.until) == month_number(result.from) + months
   claim if is_on_billing_day(day, billing_day) { result.from == day }
+  claim month_number(result.from)
+    == month_number(day) - if day < day.with_day(billing_day) { 1 } else { 0 }
 
   this_month = day.with_day(billing_day)
   from = if this_month <= day { this_month } else { billing_date(day, -1, billing_day) }
