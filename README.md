@@ -79,8 +79,9 @@ report. Smaller steps give the same history in far less memory.
 [NOTES.md](NOTES.md) has the finer points.
 
 ## What's proved, and what's tested
-These are proved of the events that a customer's account logs, for any plans, grace period and
-actions. They're stated in account.stet, in the terms of audit.stet.
+These are proved of each customer's events as they leave the clock, for any plans, grace period,
+habits, seed and actions. account.stet states them in the terms of audit.stet, and testclock.stet
+claims that the clock returns each account's events, all of them, once each and in order.
 - No day stands billed twice, once credits and void invoices are taken off.
 - A credit is only for paid days from today on, and is at most their exact share of the latest paid
   charge. It's also at most what the card has paid for that billing period, and no total is negative.
@@ -93,8 +94,8 @@ actions. They're stated in account.stet, in the terms of audit.stet.
   day's timers have run, and after each action, the customer has access exactly if one of those is.
 
 The rest is only tested: which actions are accepted, the exact amounts for part of a period, which plan
-a customer can watch, the days of retries, habits, repeating a seed, and passing the events through
-the clock to Go. Most of it is compared with the example's billing system, over thousands of customer
+a customer can watch, the days of retries, habits, repeating a seed, and copying the events
+to Go. Most of it is compared with the example's billing system, over thousands of customer
 years. Arguments' ranges are checked on each call.
 
 ## Where things are
@@ -104,6 +105,6 @@ years. Arguments' ranges are checked on each call.
 | customer.stet, habits.stet | What customers choose to do |
 | account.stet, subscription.stet, card.stet | The billing rules |
 | terms.stet, events.stet, calendar.stet | Plans, results, dates and proration |
-| audit.stet, account_proofs.stet | The proved rules' terms, and the facts that carry their proofs |
+| audit.stet, *_proofs.stet | The proved rules' terms, and the facts that carry their proofs |
 | go/ | The Go package, and in example/ a small caller |
 | test/hosts.sh | Builds the library and runs the Go tests |

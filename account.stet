@@ -18,10 +18,10 @@ pub type Account {
   pub readonly card: Card = :good,
   pub readonly subscription: Subscription = :unsubscribed,
   pub readonly has_subscribed: Bool = false,
-  policy: Frozen<Policy>,
+  pub readonly policy: Frozen<Policy>,
   invoice_count: Int = 0,
   // Every event that the account has logged.
-  history: ProofOnly<List<Event>> = proof_only([]),
+  pub readonly history: ProofOnly<List<Event>> = proof_only([]),
 }
   // **No day is billed twice,** and none is credited or voided unless it was billed.
   claim every day: Date { 0 <= times_billed(@history, day) <= 1 }
@@ -35,6 +35,8 @@ pub type Account {
   claim every at, event in @history {
     ends_access_fairly(books(@history[..at]), event, @policy.grace_days)
   }
+
+  claim every event in @history { event.customer == @customer }
 
   // These carry the proofs from one event to the next.
   claim is_well_formed(@subscription, @today)
@@ -52,8 +54,8 @@ pub fn Account.new(customer: Int, today: ClockDate, take policy: Frozen<Policy>)
 // Moves on to a later day, and runs its timers.
 pub fn Account.start_day(edit self, day: ClockDate, edit log: List<Event>) {
   require day >= @today
-  claim @has_rightful_access()
-  claim is_logged(old @history, @history, old log, log)
+  claim @today == day and @is_up_to_date()
+  claim @has_logged(old self, old log, log)
 
   @today = day
   @run_timers(edit log)
@@ -61,10 +63,10 @@ pub fn Account.start_day(edit self, day: ClockDate, edit log: List<Event>) {
 
 // Carries out an action today. If it's refused, nothing changes.
 pub fn Account.act(edit self, action: Action, edit log: List<Event>) {
-  require @subscription.due(@today, @policy) is none
-  claim @has_rightful_access()
+  proved require @is_up_to_date()
+  claim @today == old @today and @is_up_to_date()
   claim if fails { identical(self, old self) and log == old log }
-  claim is_logged(old @history, @history, old log, log)
+  claim @has_logged(old self, old log, log)
 
   log.push(@apply(:action(action)))
 
@@ -73,8 +75,8 @@ pub fn Account.act(edit self, action: Action, edit log: List<Event>) {
 }
 
 fn Account.run_timers(edit self, edit log: List<Event>) {
-  claim @subscription.due(@today, @policy) is none
-  claim is_logged(old @history, @history, old log, log)
+  claim @today == old @today and @subscription.due(@today, @policy) is none
+  claim @has_logged(old self, old log, log)
 
   while @subscription.due(@today, @policy) is some(timer) {
     event = @apply(:timer(timer)) catch _ { panic("only an action can be refused") }
@@ -82,15 +84,19 @@ fn Account.run_timers(edit self, edit log: List<Event>) {
   }
 }
 
-// Whether the logged changes leave the customer with access exactly if they have a right to it.
-spec fn Account.has_rightful_access(self) -> Bool {
-  totals = books(@history)
-  (totals.watching is not none) == totals.is_entitled(@today, @policy.grace_days)
+// Whether today's timers have all run.
+pub spec fn Account.is_up_to_date(self) -> Bool {
+  @subscription.due(@today, @policy) is none
+    and books(@history).has_rightful_access(@today, @policy.grace_days)
 }
 
-// Whether the log has gained just the events that the history has.
-spec fn is_logged(was: [Event], history: [Event], old_log: [Event], log: [Event]) -> Bool {
-  was.is_prefix_of(history) and log == old_log + history[was.size..]
+// Whether this is still the account that it was, and the log has gained just the events that its
+// history has.
+pub spec fn Account.has_logged(self, was: Account, old_log: [Event], log: [Event]) -> Bool {
+  @customer == was.customer
+    and identical(@policy, was.policy)
+    and was.history.is_prefix_of(@history)
+    and log == old_log + @history[was.history.size..]
 }
 
 fn Account.facts(self) -> Facts {

@@ -6,6 +6,10 @@ import ./calendar { Period, is_on_billing_day }
 import ./events { AccessChange, Event, Invoice, Line }
 import ./terms { Plan }
 
+pub spec fn events_of(events: [Event], customer: Int) -> [Event] {
+  events.filter(event => event.customer == customer)
+}
+
 // How many times `day` stands billed, after credits and voids.
 pub spec fn times_billed(history: [Event], day: Date) -> Int {
   history.sum(event => billed_by(event, day))
@@ -165,6 +169,10 @@ spec fn months_between(from: Date, until: Date) -> Int {
 // Whether the customer has a right to watch on `day`.
 pub spec fn Books.is_entitled(self, day: Date, grace_days: Int) -> Bool {
   @is_paid_for(day) or @is_in_trial(day) or @is_in_grace(day, grace_days)
+}
+
+pub spec fn Books.has_rightful_access(self, day: Date, grace_days: Int) -> Bool {
+  (@watching is not none) == @is_entitled(day, grace_days)
 }
 
 pub spec fn Books.is_paid_for(self, day: Date) -> Bool {

@@ -10,25 +10,32 @@ import ./terms { Plan, is_upgrade }
 
 // Each customer has their own random numbers, so nobody's history depends on anyone else's.
 pub type Customer {
-  account: Account,
+  pub readonly account: Account,
   habits: Frozen<Habits>,
   rng: Rng,
   // The `month_number` of the last month in which the card is valid, if it's going to expire.
   card_valid_through: Int? = none,
 }
+  claim @account.is_up_to_date()
 
 pub fn Customer.new(take account: Account, take habits: Frozen<Habits>, seed: Int) -> Customer {
+  proved require account.is_up_to_date()
+
   rng = random.stream(seed, account.customer)
   Customer { account, habits, rng }
 }
 
 pub fn Customer.start_day(edit self, day: ClockDate, edit log: List<Event>) {
+  claim @account.today == day and @account.has_logged(old @account, old log, log)
+
   @account.start_day(day, edit log)
 }
 
 // Carries out an action today. If it's refused, nothing changes.
 pub fn Customer.act(edit self, action: Action, edit log: List<Event>) {
-  // allow(slow-guard): it only looks through the retry days, which are few.
+  claim @account.today == old @account.today and @account.has_logged(old @account, old log, log)
+  claim if fails { identical(self, old self) and log == old log }
+
   @account.act(action, edit log)
 
   match action {
@@ -41,6 +48,8 @@ pub fn Customer.act(edit self, action: Action, edit log: List<Event>) {
 
 // Gives each habit its chance for today. A card works to the end of its last day, so that's last.
 pub fn Customer.finish_day(edit self, edit log: List<Event>) {
+  claim @account.today == old @account.today and @account.has_logged(old @account, old log, log)
+
   for habit in Habit.all {
     wait = habit.wait(@habits) else continue
     if @rng.below(wait) > 0 { continue }

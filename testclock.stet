@@ -1,6 +1,9 @@
 // A calendar that a test moves forward, with the customers who live by it.
 
+part testclock_proofs
+
 import ./account { Account }
+import ./audit { books, events_of }
 import ./calendar { ClockDate }
 import ./customer { Customer }
 import ./events { Action, Event, Refusal }
@@ -25,15 +28,34 @@ pub type TestClock {
   policy: Frozen<Policy>,
   seed: Int,
   customers: List<Customer> = [],
+  // Every event that a call has returned.
+  reported: ProofOnly<List<Event>> = proof_only([]),
 }
+  // **What's reported of a customer is just their account's history,** so it keeps Account's rules.
+  claim every number, customer in @customers {
+    events_of(@reported, number) == customer.account.history
+      and identical(customer.account.policy, @policy)
+  }
+  claim every event in @reported { 0 <= event.customer < @customers.size }
+  // **Between calls, a customer has access exactly if they have a right to it today.**
+  claim every number in 0..@customers.size {
+    books(events_of(@reported, number)).has_rightful_access(@today, @policy.grace_days)
+  }
+  claim every number, customer in @customers {
+    customer.account.customer == number and customer.account.today == @today
+  }
 
 export fn TestClock.new(start: ClockDate, policy: Policy, seed: Int) -> TestClock {
+  claim result.today == start and result.policy == policy and result.reported == []
+
   TestClock { today: start, policy: Frozen.of(policy), seed }
 }
 
 // Adds customers who have no subscription yet, and returns the first one's number. Customers are
 // numbered from 0, in the order that they're added.
 export fn TestClock.add_customers(edit self, count: Size, habits: Habits) -> Int {
+  claim @reported == old @reported
+
   first = @customers.size
   shared_habits = Frozen.of(habits)
   for number in first..first + count {
@@ -45,23 +67,57 @@ export fn TestClock.add_customers(edit self, count: Size, habits: Habits) -> Int
 
 // Has a customer do something today, and returns what happened. If it fails, nothing has changed.
 export fn TestClock.act(edit self, number: Int, action: Action) -> List<Event> fails ClockError {
+  claim if succeeds { @reported == old @reported + result } else { identical(self, old self) }
+
   edit customer = @customers.get(number) else fail :no_such_customer
   var log = List<Event>()
+  spec was = customer.account
   customer.act(action, edit log) catch refusal { fail :refused(refusal) }
+  proof logs_its_own(was, customer.account, @reported, [], log)
+  @reported = proof_only(@reported + log)
   log
 }
 
 // Moves the clock forward a day at a time, and returns what happened, in order.
 export fn TestClock.advance_to(edit self, date: ClockDate) -> List<Event> fails ClockError {
+  claim fails == (date < old @today)
+  claim if succeeds {
+    @today == date and @reported == old @reported + result
+  } else {
+    identical(self, old self)
+  }
+
   if date < @today { fail :date_has_passed }
 
   var log = List<Event>()
   while @today < date {
-    for edit customer in @customers { customer.finish_day(edit log) }
+    invariant @today <= date
+    invariant are_reported(@customers, @reported + log, @policy)
+    invariant every customer in @customers { customer.account.today == @today }
+
+    for edit customer in @customers {
+      invariant are_reported(@customers, @reported + log, @policy)
+      invariant every other in @customers { other.account.today == @today }
+
+      spec was = customer.account
+      spec old_log = log
+      customer.finish_day(edit log)
+      proof logs_its_own(was, customer.account, @reported, old_log, log)
+    }
+
     @today = @today.plus_days(1) else panic("there's a later date")
-    for edit customer in @customers { customer.start_day(@today, edit log) }
+    for number, edit customer in @customers {
+      invariant are_reported(@customers, @reported + log, @policy)
+      invariant every done in 0..number { @customers[done].account.today == @today }
+
+      spec was = customer.account
+      spec old_log = log
+      customer.start_day(@today, edit log)
+      proof logs_its_own(was, customer.account, @reported, old_log, log)
+    }
   }
 
+  @reported = proof_only(@reported + log)
   log
 }
 
