@@ -92,9 +92,12 @@ claims that the clock returns each account's events, all of them, once each and 
   where the paid time ended. After a pause, it begins just as many months later as they asked.
 - No event ends access while paid time, a trial or an unpaid invoice's grace period is left. Once a
   day's timers have run, and after each action, the customer has access exactly if one of those is.
+- Every event has the right cause. A timer runs on the very day that it's due, and none is missed.
+  An event has just the invoice, the try of the card, the void and the change in access that its
+  cause calls for. A scripted action comes back as the first event of its call.
 
-The rest is only tested: which actions are accepted, the exact amounts for part of a period, which plan
-a customer can watch, the days of retries, habits, repeating a seed, and copying the events
+The rest is only tested: which actions are accepted, the exact amounts for part of a period, whether a
+card pays, habits, repeating a seed, and copying the events
 to Go. Most of it is compared with the example's billing system, over thousands of customer
 years. Arguments' ranges are checked on each call.
 

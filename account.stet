@@ -4,7 +4,8 @@ part account_proofs
 
 import time { Date }
 import ./audit {
-  Books, books, ends_access_fairly, follows_on, is_credit_covered, keeps_billing_day, times_billed,
+  Books, are_timers, books, days_since, ends_access_fairly, follows_on, has_right_cause,
+  is_credit_covered, keeps_billing_day, reports_action, times_billed,
 }
 import ./calendar { ClockDate, is_on_billing_day }
 import ./card { Card, changed_card }
@@ -36,12 +37,16 @@ pub type Account {
     ends_access_fairly(books(@history[..at]), event, @policy.grace_days)
   }
 
+  // **Every invoice and every change in access comes with the event that caused it.**
+  claim every at, event in @history { has_right_cause(books(@history[..at]), event, @policy) }
   claim every event in @history { event.customer == @customer }
 
   // These carry the proofs from one event to the next.
   claim is_well_formed(@subscription, @today)
   claim matches_books(@subscription, books(@history))
   claim matches_requests(@subscription, books(@history))
+  claim matches_timers(@subscription, @today, books(@history), @policy.grace_days)
+  claim @has_subscribed == books(@history).has_subscribed()
   claim matches_access(@subscription, @today, books(@history))
   claim every day: Date {
     matches_billing(@subscription, @today, day, times_billed(@history, day))
@@ -51,12 +56,13 @@ pub fn Account.new(customer: Int, today: ClockDate, take policy: Frozen<Policy>)
   Account { customer, today, policy }
 }
 
-// Moves on to a later day, and runs its timers.
+// Moves on to the next day, and runs its timers.
 pub fn Account.start_day(edit self, day: ClockDate, edit log: List<Event>) {
-  require day >= @today
+  proved require @is_up_to_date() and days_since(@today, day) == 1
   claim @today == day and @is_up_to_date()
-  claim @has_logged(old self, old log, log)
+  claim @has_logged(old self, old log, log) and are_timers(log[(old log).size..], day)
 
+  proof no_day_is_skipped(@today, day)
   @today = day
   @run_timers(edit log)
 }
@@ -67,6 +73,9 @@ pub fn Account.act(edit self, action: Action, edit log: List<Event>) {
   claim @today == old @today and @is_up_to_date()
   claim if fails { identical(self, old self) and log == old log }
   claim @has_logged(old self, old log, log)
+  claim if succeeds {
+    reports_action(log[(old log).size..], action, @customer, @today)
+  }
 
   log.push(@apply(:action(action)))
 
@@ -76,7 +85,7 @@ pub fn Account.act(edit self, action: Action, edit log: List<Event>) {
 
 fn Account.run_timers(edit self, edit log: List<Event>) {
   claim @today == old @today and @subscription.due(@today, @policy) is none
-  claim @has_logged(old self, old log, log)
+  claim @has_logged(old self, old log, log) and are_timers(log[(old log).size..], @today)
 
   while @subscription.due(@today, @policy) is some(timer) {
     event = @apply(:timer(timer)) catch _ { panic("only an action can be refused") }
@@ -88,6 +97,7 @@ fn Account.run_timers(edit self, edit log: List<Event>) {
 pub spec fn Account.is_up_to_date(self) -> Bool {
   @subscription.due(@today, @policy) is none
     and books(@history).has_rightful_access(@today, @policy.grace_days)
+    and not books(@history).has_timer_due(@today, @policy)
 }
 
 // Whether this is still the account that it was, and the log has gained just the events that its
@@ -113,7 +123,7 @@ fn Account.apply(edit self, take cause: Cause) -> Event {
   proved require @subscription.due(@today, @policy)
     == if cause is :timer(timer) { some(timer) } else { none }
   claim if succeeds {
-    @history == old @history + [result]
+    @history == old @history + [result] and result.cause == old cause and result.date == @today
   } else {
     cause is :action(_) and identical(self, old self)
   }
@@ -127,10 +137,22 @@ fn Account.apply(edit self, take cause: Cause) -> Event {
     :timer(timer) => @subscription.after_timer(timer, @facts())
   }
 
+  spec next = step.next
   from = @subscription.access()
   to = step.next.access()
   access: AccessChange? = if from == to { none } else { AccessChange { from, to } }
   event = Event { customer: @customer, date: @today, cause, billing: step.billing, access }
+
+  spec before = books(@history)
+  spec after = before.after(event)
+  prove books(@history + [event]) == after
+  prove matches_books(next, after) by { cases @subscription }
+  prove matches_requests(next, after) by { cases @subscription }
+  prove matches_timers(next, @today, after, @policy.grace_days) by { cases @subscription }
+  prove matches_access(next, @today, after) by { cases @subscription }
+  prove is_well_formed(next, @today) by { cases @subscription }
+  prove has_right_cause(before, event, @policy) by { cases @subscription }
+  prove follows_on(before, event) by { cases @subscription }
 
   @subscription = step.next
   if to is not none { @has_subscribed = true }

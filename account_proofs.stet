@@ -72,6 +72,28 @@ spec fn matches_requests(subscription: Subscription, totals: Books) -> Bool {
   }
 }
 
+// No timer is late, and the books know which one comes next.
+spec fn matches_timers(
+  subscription: Subscription,
+  today: Date,
+  totals: Books,
+  grace_days: Int,
+) -> Bool {
+  match subscription {
+    :unsubscribed => true
+    :trial(trial) => totals.paid is none and days_since(trial.started, today) <= trial.days
+    :paid(paid) => totals.billed_plan == paid.term.plan
+      and (today <= paid.term.period.until
+        or (totals.last_attempt == today and paid.ending is not :pause(_)))
+    :overdue(overdue) => totals.billed_plan == overdue.term.plan
+      and totals.has_subscribed()
+      and totals.last_attempt == overdue.last_attempt
+      and overdue.last_attempt <= today
+      and days_since(overdue.since, today) <= grace_days
+    :paused(paused) => today <= paused.until
+  }
+}
+
 spec fn matches_access(subscription: Subscription, today: Date, totals: Books) -> Bool {
   totals.watching == subscription.access()
     and (subscription is :paid(_) or not totals.is_paid_for(today))
@@ -80,4 +102,16 @@ spec fn matches_access(subscription: Subscription, today: Date, totals: Books) -
     } else {
       not totals.is_in_trial(today)
     }
+}
+
+proof fn no_day_is_skipped(today: Date, tomorrow: Date) {
+  require days_since(today, tomorrow) == 1
+  claim today < tomorrow
+  claim every day: Date { day <= today or tomorrow <= day }
+
+  time.epoch_day_is_monotonic(today, tomorrow)
+  prove every day: Date { day <= today or tomorrow <= day } by {
+    time.epoch_day_is_monotonic(today, day)
+    time.epoch_day_is_monotonic(day, tomorrow)
+  }
 }

@@ -1,10 +1,12 @@
 // The rules that must always hold, stated for proofs. They read only a customer's events, as an
 // auditor would, and know nothing of how a subscription is stored.
 
+part audit_causes
+
 import time { Date }
 import ./calendar { Period, is_on_billing_day }
-import ./events { AccessChange, Event, Invoice, Line }
-import ./terms { Plan }
+import ./events { AccessChange, Action, Event, Invoice, Line, Timer }
+import ./terms { Plan, Policy }
 
 pub spec fn events_of(events: [Event], customer: Int) -> [Event] {
   events.filter(event => event.customer == customer)
@@ -47,6 +49,10 @@ pub spec data Books {
   billing_day: Int = 0,
   // The plan that the customer last asked for, unless its invoice was declined.
   chosen: Plan? = none,
+  // The plan on the latest invoice that wasn't void at once.
+  billed_plan: Plan? = none,
+  // The latest day on which an invoice was issued, or the card was tried.
+  last_attempt: Date? = none,
   // What they last asked to happen when their time runs out. A pause stays here until it's over.
   request: Request = :renew,
 }
@@ -95,6 +101,9 @@ pub spec fn Books.after(self, event: Event) -> Books {
     else => {}
   }
 
+  is_issued = event.billing.issued is not none
+  if is_issued and not is_void { next.billed_plan = next.chosen }
+  if is_issued or event.billing.payment is not none { next.last_attempt = event.date }
   next
 }
 

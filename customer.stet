@@ -3,6 +3,7 @@
 import random { Rng }
 import time
 import ./account { Account }
+import ./audit { days_since, reports_action }
 import ./calendar { ClockDate, month_number }
 import ./events { Action, Event }
 import ./habits { Habits, Wait }
@@ -26,6 +27,7 @@ pub fn Customer.new(take account: Account, take habits: Frozen<Habits>, seed: In
 }
 
 pub fn Customer.start_day(edit self, day: ClockDate, edit log: List<Event>) {
+  proved require days_since(@account.today, day) == 1
   claim @account.today == day and @account.has_logged(old @account, old log, log)
 
   @account.start_day(day, edit log)
@@ -35,6 +37,9 @@ pub fn Customer.start_day(edit self, day: ClockDate, edit log: List<Event>) {
 pub fn Customer.act(edit self, action: Action, edit log: List<Event>) {
   claim @account.today == old @account.today and @account.has_logged(old @account, old log, log)
   claim if fails { identical(self, old self) and log == old log }
+  claim if succeeds {
+    reports_action(log[(old log).size..], action, @account.customer, @account.today)
+  }
 
   @account.act(action, edit log)
 

@@ -3,7 +3,7 @@
 part testclock_proofs
 
 import ./account { Account }
-import ./audit { books, events_of }
+import ./audit { books, days_since, events_of, reports_action }
 import ./calendar { ClockDate }
 import ./customer { Customer }
 import ./events { Action, Event, Refusal }
@@ -37,9 +37,12 @@ pub type TestClock {
       and identical(customer.account.policy, @policy)
   }
   claim every event in @reported { 0 <= event.customer < @customers.size }
-  // **Between calls, a customer has access exactly if they have a right to it today.**
+  // **Between calls, a customer has access exactly if they have a right to it today,** and no timer
+  // is left to run.
   claim every number in 0..@customers.size {
-    books(events_of(@reported, number)).has_rightful_access(@today, @policy.grace_days)
+    totals = books(events_of(@reported, number))
+    totals.has_rightful_access(@today, @policy.grace_days)
+      and not totals.has_timer_due(@today, @policy)
   }
   claim every number, customer in @customers {
     customer.account.customer == number and customer.account.today == @today
@@ -68,6 +71,7 @@ export fn TestClock.add_customers(edit self, count: Size, habits: Habits) -> Int
 // Has a customer do something today, and returns what happened. If it fails, nothing has changed.
 export fn TestClock.act(edit self, number: Int, action: Action) -> List<Event> fails ClockError {
   claim if succeeds { @reported == old @reported + result } else { identical(self, old self) }
+  claim if succeeds { reports_action(result, action, number, @today) }
 
   edit customer = @customers.get(number) else fail :no_such_customer
   var log = List<Event>()
@@ -108,7 +112,9 @@ export fn TestClock.advance_to(edit self, date: ClockDate) -> List<Event> fails 
     @today = @today.plus_days(1) else panic("there's a later date")
     for number, edit customer in @customers {
       invariant are_reported(@customers, @reported + log, @policy)
-      invariant every done in 0..number { @customers[done].account.today == @today }
+      invariant every at, other in @customers {
+        days_since(other.account.today, @today) == if at < number { 0 } else { 1 }
+      }
 
       spec was = customer.account
       spec old_log = log
