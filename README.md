@@ -92,6 +92,8 @@ claims that the clock returns each account's events, all of them, once each and 
   where the paid time ended. After a pause, it begins just as many months later as they asked.
 - No event ends access while paid time, a trial or an unpaid invoice's grace period is left. Once a
   day's timers have run, and after each action, the customer has access exactly if one of those is.
+- A customer who can't watch, or is on trial, has no day billed from today on. One who is watching,
+  past any trial and with nothing overdue, has today billed once.
 - Every event has the right cause. A timer runs on the very day that it's due, and none is missed.
   An event has just the invoice, the try of the card, the void and the change in access that its
   cause calls for. A scripted action comes back as the first event of its call.

@@ -4,8 +4,8 @@ part account_proofs
 
 import time { Date }
 import ./audit {
-  Books, are_timers, books, days_since, ends_access_fairly, follows_on, has_right_cause,
-  is_credit_covered, keeps_billing_day, reports_action, times_billed,
+  Books, are_timers, bills_what_is_watched, books, days_since, ends_access_fairly, follows_on,
+  has_right_cause, is_credit_covered, keeps_billing_day, reports_action, times_billed,
 }
 import ./calendar { ClockDate, is_on_billing_day }
 import ./card { Card, changed_card }
@@ -98,6 +98,7 @@ pub spec fn Account.is_up_to_date(self) -> Bool {
   @subscription.due(@today, @policy) is none
     and books(@history).has_rightful_access(@today, @policy.grace_days)
     and not books(@history).has_timer_due(@today, @policy)
+    and bills_what_is_watched(@history, @today)
 }
 
 // Whether this is still the account that it was, and the log has gained just the events that its

@@ -107,6 +107,18 @@ pub spec fn Books.after(self, event: Event) -> Books {
   next
 }
 
+// Nobody is billed for today or a later day while they can't watch, or are on trial. Anyone else is
+// billed for today, unless an earlier invoice is still unpaid.
+pub spec fn bills_what_is_watched(history: [Event], today: Date) -> Bool {
+  match books(history).stage() {
+    :unsubscribed | :paused | :trial => every day: Date {
+      day < today or times_billed(history, day) == 0
+    }
+    :paid => times_billed(history, today) == 1
+    :overdue => true
+  }
+}
+
 // A credit is for the days of the latest paid charge that are still to come, and is no more than
 // their exact share of that charge. Nor is it more than the card has paid for that period, or than
 // the charge beside it.

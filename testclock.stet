@@ -3,7 +3,7 @@
 part testclock_proofs
 
 import ./account { Account }
-import ./audit { books, days_since, events_of, reports_action }
+import ./audit { bills_what_is_watched, books, days_since, events_of, reports_action }
 import ./calendar { ClockDate }
 import ./customer { Customer }
 import ./events { Action, Event, Refusal }
@@ -44,6 +44,11 @@ pub type TestClock {
     totals.has_rightful_access(@today, @policy.grace_days)
       and not totals.has_timer_due(@today, @policy)
   }
+  // **Nobody is billed for a day that they can't watch, or skips a day's billing.**
+  claim every number in 0..@customers.size {
+    bills_what_is_watched(events_of(@reported, number), @today)
+  }
+
   claim every number, customer in @customers {
     customer.account.customer == number and customer.account.today == @today
   }
