@@ -144,6 +144,7 @@ fn Account.apply(edit self, take cause: Cause) -> Event {
   access: AccessChange? = if from == to { none } else { AccessChange { from, to } }
   event = Event { customer: @customer, date: @today, cause, billing: step.billing, access }
 
+  // Taking each kind of subscription in turn keeps these searches short.
   spec before = books(@history)
   spec after = before.after(event)
   prove books(@history + [event]) == after

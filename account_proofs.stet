@@ -109,9 +109,7 @@ proof fn no_day_is_skipped(today: Date, tomorrow: Date) {
   claim today < tomorrow
   claim every day: Date { day <= today or tomorrow <= day }
 
-  time.epoch_day_is_monotonic(today, tomorrow)
   prove every day: Date { day <= today or tomorrow <= day } by {
     time.epoch_day_is_monotonic(today, day)
-    time.epoch_day_is_monotonic(day, tomorrow)
   }
 }

@@ -93,8 +93,7 @@ proof fn rounds_down_twice(price: Int, whole: Int, part: Int, left: Int) {
   credit = paid * left / part
   prove paid * whole <= price * part
   prove credit * part <= paid * left
-  prove credit * part * whole <= paid * left * whole
-  prove paid * whole * left <= price * part * left
-  prove credit * whole * part <= price * left * part
+
+  // Multiplying those two cancels `paid` and `part`.
   prove credit * whole <= price * left
 }

@@ -105,9 +105,6 @@ export fn TestClock.advance_to(edit self, date: ClockDate) -> List<Event> fails 
     invariant every customer in @customers { customer.account.today == @today }
 
     for edit customer in @customers {
-      invariant are_reported(@customers, @reported + log, @policy)
-      invariant every other in @customers { other.account.today == @today }
-
       spec was = customer.account
       spec old_log = log
       customer.finish_day(edit log)
@@ -116,7 +113,6 @@ export fn TestClock.advance_to(edit self, date: ClockDate) -> List<Event> fails 
 
     @today = @today.plus_days(1) else panic("there's a later date")
     for number, edit customer in @customers {
-      invariant are_reported(@customers, @reported + log, @policy)
       invariant every at, other in @customers {
         days_since(other.account.today, @today) == if at < number { 0 } else { 1 }
       }

@@ -28,7 +28,6 @@ proof fn logs_its_own(
   }
 
   added = now.history[was.history.size..]
-  prove reported + log == (reported + old_log) + added
   prove every other: Int {
     events_of((reported + old_log) + added, other)
       == events_of(reported + old_log, other) + if other == was.customer { added } else { [] }
