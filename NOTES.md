@@ -47,5 +47,6 @@ They can differ only for an upgrade that follows another, or an early resume, in
 - A customer who comes back gets a new billing day. Invoice numbers carry on, and count void ones.
 - A plan is its name and terms together. Access goes by the name alone.
 - A customer's history depends on the seed, their number and their habits, and on no other customer.
+- A saved seed gives the same choices from one version of this library to the next.
 - The calendar ends in 9999, so a period or a pause is at most 1,200 months, and the clock stops at
   the end of 9899.

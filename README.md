@@ -87,9 +87,10 @@ claims that the clock returns each account's events, all of them, once each and 
   charge. It's also at most what the card has paid for that billing period, and no total is negative.
 - Every invoice runs up to the billing day, or the end of a shorter month, and every renewal begins
   there too.
-- Every invoice is for the plan that the customer chose, and a whole period has that plan's length
-  and price. Unless they've canceled or paused, the end of a period brings a renewal, which begins
-  where the paid time ended. After a pause, it begins just as many months later as they asked.
+- Every invoice is for the plan that the customer chose, and one for a sign-up or a renewal has that
+  plan's length and price. Unless they've canceled or paused, the end of a period brings a renewal,
+  which begins where the paid time ended. After a full pause, it begins just as many months later as
+  they asked.
 - No event ends access while paid time, a trial or an unpaid invoice's grace period is left. Once a
   day's timers have run, and after each action, the customer has access exactly if one of those is.
 - A customer who can't watch, or is on trial, has no day billed from today on. One who is watching,
@@ -98,10 +99,19 @@ claims that the clock returns each account's events, all of them, once each and 
   An event has just the invoice, the try of the card, the void and the change in access that its
   cause calls for. A scripted action comes back as the first event of its call.
 
-The rest is only tested: which actions are accepted, the exact amounts for part of a period, whether a
-card pays, habits, repeating a seed, and copying the events
-to Go. Most of it is compared with the example's billing system, over thousands of customer
-years. Arguments' ranges are checked on each call.
+The proofs are about calls that return, and stop where the events are copied to Go. Arguments'
+ranges are checked on each call. The rest is only tested:
+- **Billing:** that a sensible action is accepted, whether a card pays, invoice numbers, and the exact
+  amounts for an upgrade or an early resume. These have examples, and are compared with the example's
+  billing system over thousands of customer years.
+- **Seeds and habits:** that a seed gives the same history however the clock is stepped, that
+  customers differ and don't affect one another, and how waits, plans, pauses and card lives are
+  spread. The choices that a few seeds give are pinned, in Stet and in Go.
+- **The Go package:** that it passes arguments and events on unchanged, and that goroutines can share
+  a clock.
+
+auditor.tests also checks days billed, credits, billing dates and access on generated histories, in
+its own terms, in case a claim is wrong.
 
 ## Where things are
 | File | What it has |
@@ -110,6 +120,8 @@ years. Arguments' ranges are checked on each call.
 | customer.stet, habits.stet | What customers choose to do |
 | account.stet, subscription.stet, card.stet | The billing rules |
 | terms.stet, events.stet, calendar.stet | Plans, results, dates and proration |
-| audit.stet, *_proofs.stet | The proved rules' terms, and the facts that carry their proofs |
+| audit.stet, audit_causes.stet | The proved rules' terms |
+| account_proofs.stet, testclock_proofs.stet | The facts that carry their proofs |
+| auditor.tests | A second check of the rules, for tests |
 | go/ | The Go package, and in example/ a small caller |
 | test/hosts.sh | Builds the library and runs the Go tests |
