@@ -298,3 +298,33 @@ test "only paid time can be followed by a pause" {
   expect late.does(:pause(1)) fails :payment_overdue
   expect away.does(:pause(1)) fails :already_paused
 }
+
+test "of a pause and a cancellation that are waiting, the later request wins" {
+  var account = signed_up("2027-01-01", basic)
+  _ = account.does(each(Action.cancel, :pause(1)))
+  var leaver = copy account
+  expect account.does(:pause(2)) == ["2027-01-01 pause(2)"]
+  expect account.does(:pause(2)) fails :nothing_to_change
+  expect account.waits_until("2027-04-01") == [
+    "2027-02-01 period_end, watch nothing",
+    "2027-04-01 pause_end, #2 basic 2027-04-01..2027-05-01 1000, paid 1000, watch basic",
+  ]
+
+  _ = leaver.does(:pause(2))
+  expect leaver.does(:cancel) == ["2027-01-01 cancel"]
+  expect leaver.waits_until("2028-01-01") == ["2027-02-01 period_end, watch nothing"]
+}
+
+test "a plan with the same name and other terms is another plan" {
+  var account = each(signed_up("2027-01-01", basic), signed_up("2027-01-01", with_trial), paused())
+  current = account.subscription.plan() else panic("they're all subscribed")
+  expect account.does(:change_plan(current)) fails :nothing_to_change
+  expect account.does(:change_plan(Plan { ..current, cents: 700 }))
+    == ["{account.today} change_plan"]
+  expect account.waits_until("2027-05-31")[0].contains(" 700, paid 700")
+}
+
+test "a card can be replaced while it still works" {
+  var account = signed_up("2027-01-01", basic)
+  expect account.does(:card(:replace)) == ["2027-01-01 replace"]
+}
