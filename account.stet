@@ -72,6 +72,7 @@ pub fn Account.act(edit self, action: Action, edit log: List<Event>) {
   proved require @is_up_to_date()
   claim @today == old @today and @is_up_to_date()
   claim if fails { identical(self, old self) and log == old log }
+  claim if books(old @history).must_accept(action) { succeeds }
   claim @has_logged(old self, old log, log)
   claim if succeeds {
     reports_action(log[(old log).size..], action, @customer, @today)
@@ -126,7 +127,9 @@ fn Account.apply(edit self, take cause: Cause) -> Event {
   claim if succeeds {
     @history == old @history + [result] and result.cause == old cause and result.date == @today
   } else {
-    cause is :action(_) and identical(self, old self)
+    cause is :action(action)
+      and not books(@history).must_accept(action)
+      and identical(self, old self)
   }
 
   if cause is :action(:card(change)) {

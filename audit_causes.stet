@@ -85,6 +85,19 @@ spec fn Books.allows(self, action: Action) -> Bool {
   }
 }
 
+// Whether an action is allowed and would change something, so that it can't be refused. The books
+// don't follow the card, so of its changes this only covers a new one.
+pub spec fn Books.must_accept(self, action: Action) -> Bool {
+  @allows(action) and match action {
+    :sign_up(_) => true
+    :change_plan(plan) => @chosen != plan
+    :pause(months) => @request != :pause(months)
+    :cancel => @request is not :leave
+    :resume => @request is not :renew
+    :card(change) => change is :replace
+  }
+}
+
 spec fn calls_for_invoice(before: Books, event: Event) -> Bool {
   match event.cause {
     :action(:sign_up(plan)) => plan.trial_days == 0 or before.has_subscribed()

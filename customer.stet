@@ -3,7 +3,7 @@
 import random { Rng }
 import time
 import ./account { Account }
-import ./audit { days_since, reports_action }
+import ./audit { books, days_since, reports_action }
 import ./calendar { ClockDate, month_number }
 import ./events { Action, Event }
 import ./habits { Habits, Wait }
@@ -37,6 +37,7 @@ pub fn Customer.start_day(edit self, day: ClockDate, edit log: List<Event>) {
 pub fn Customer.act(edit self, action: Action, edit log: List<Event>) {
   claim @account.today == old @account.today and @account.has_logged(old @account, old log, log)
   claim if fails { identical(self, old self) and log == old log }
+  claim if books(old @account.history).must_accept(action) { succeeds }
   claim if succeeds {
     reports_action(log[(old log).size..], action, @account.customer, @account.today)
   }

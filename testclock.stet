@@ -63,6 +63,7 @@ export fn TestClock.new(start: ClockDate, policy: Policy, seed: Int) -> TestCloc
 // numbered from 0, in the order that they're added.
 export fn TestClock.add_customers(edit self, count: Size, habits: Habits) -> Int {
   claim @reported == old @reported
+  claim result == old @customers.size and @customers.size == result + count
 
   first = @customers.size
   shared_habits = Frozen.of(habits)
@@ -77,6 +78,12 @@ export fn TestClock.add_customers(edit self, count: Size, habits: Habits) -> Int
 export fn TestClock.act(edit self, number: Int, action: Action) -> List<Event> fails ClockError {
   claim if succeeds { @reported == old @reported + result } else { identical(self, old self) }
   claim if succeeds { reports_action(result, action, number, @today) }
+
+  // **An action that makes sense is never refused.**
+  claim if 0 <= number < old @customers.size
+      and books(events_of(old @reported, number)).must_accept(action) {
+    succeeds
+  }
 
   edit customer = @customers.get(number) else fail :no_such_customer
   var log = List<Event>()
