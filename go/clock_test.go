@@ -2,6 +2,7 @@ package testclock
 
 import (
 	"errors"
+	"math"
 	"reflect"
 	"strings"
 	"testing"
@@ -86,6 +87,25 @@ func TestEachActionComesBackAsItsEvent(t *testing.T) {
 		expect(t, must(clock.Act(ann, action)).Events,
 			[]Event{{day(1, 1), ann, action.Kind, action.Plan, action.Months}})
 	}
+}
+
+func TestTheLargestAmountsCrossUnchanged(t *testing.T) {
+	clock := newClock(t, day(4, 1))
+	ann := must(clock.AddCustomer())
+	dear := Plan{Name: "dear", Cents: 1 << 40, Months: 1}
+	dearest := Plan{Name: "dearest", Cents: math.MaxInt64, Months: 1, TrialDays: math.MaxInt}
+	must(clock.Act(ann, Action{Kind: SignUp, Plan: dear}))
+
+	report := must(clock.Act(ann, Action{Kind: ChangePlan, Plan: dearest}))
+	upgrade := Event{Date: day(4, 1), Kind: ChangePlan, Plan: dearest}
+	expect(t, report.Invoices, []Invoice{{
+		Cause:  upgrade,
+		Number: 2,
+		Charge: Line{"dearest", day(4, 1), day(5, 1), dearest.Cents},
+		Credit: Line{"dear", day(4, 1), day(5, 1), dear.Cents},
+		Total:  dearest.Cents - dear.Cents,
+	}})
+	expect(t, report.Payments, []Payment{{upgrade, 2, dearest.Cents - dear.Cents, true}})
 }
 
 func TestADateIsReadInItsOwnLocation(t *testing.T) {
