@@ -85,25 +85,32 @@ claims that the clock returns each account's events, all of them, once each and 
 - No day stands billed twice, once credits and void invoices are taken off.
 - A credit is only for paid days from today on, and is at most their exact share of the latest paid
   charge. It's also at most what the card has paid for that billing period, and no total is negative.
+  This limits each credit, and not their sum: a period's credits can add up to more than was paid.
 - Every invoice runs up to the billing day, or the end of a shorter month, and every renewal begins
   there too.
 - Every invoice is for the plan that the customer chose, and one for a sign-up or a renewal has that
   plan's length and price. Unless they've canceled or paused, the end of a period brings a renewal,
   which begins where the paid time ended. After a full pause, it begins just as many months later as
   they asked.
+- While an invoice is overdue, no later period is billed. If one has begun, its renewal waits for the
+  day that the debt is paid. If it's never paid, or they've canceled, those days go unbilled.
 - No event ends access while paid time, a trial or an unpaid invoice's grace period is left. Once a
   day's timers have run, and after each action, the customer has access exactly if one of those is.
 - A customer who can't watch, or is on trial, has no day billed from today on. One who is watching,
   past any trial and with nothing overdue, has today billed once.
-- Every event has the right cause. A timer runs on the very day that it's due, and none is missed.
-  An event has just the invoice, the try of the card, the void and the change in access that its
-  cause calls for. A scripted action comes back as the first event of its call.
+- Every event has the right cause. Apart from the end of a period that waits for a debt, a timer runs
+  on the very day that it's due, and none is missed. An event has just the invoice, the try of the
+  card, the void and the change in access that its cause calls for.
+- A scripted sign-up, change of plan, pause, cancellation or resume is never refused if the rules
+  allow it and it would change something, and a new card is never refused. An action that's accepted
+  comes back as the first event of its call.
 
 The proofs are about calls that return, and stop where the events are copied to Go. Arguments'
 ranges are checked on each call. The rest is only tested:
-- **Billing:** that a sensible action is accepted, whether a card pays, invoice numbers, and the exact
-  amounts for an upgrade or an early resume. These have examples, and are compared with the example's
-  billing system over thousands of customer years.
+- **Billing:** whether a card pays, invoice numbers, and the exact amounts for an upgrade or an early
+  resume. These have examples, and are compared with the example's billing system over thousands of
+  customer years. Which other changes to a card are accepted, and that an action that would change
+  nothing is refused, have examples alone.
 - **Seeds and habits:** that a seed gives the same history however the clock is stepped, that
   customers differ and don't affect one another, and how waits, plans, pauses and card lives are
   spread. The choices that a few seeds give are pinned, in Stet and in Go.
