@@ -8,6 +8,29 @@ of a 1,000-cent April, and upgrades with 15 left, has 499.5 standing, and is cre
 owner meant a share of the plan's price, it would be 500. The smaller credit meets both readings.
 They can differ only for an upgrade that follows another, or an early resume, in the same period.
 
+**Does "partial credits never exceed the cents paid" limit each credit, or their sum?** It's taken to
+limit each. A customer who signs up at 1,000, and upgrades to 1,500 and then 2,200 that day, pays
+2,200 in all and is credited 1,000 and 1,500. No money is lost, but a check that adds up the credit
+lines would fail. To limit the sum, an upgrade would have to bill just the difference in price.
+
+**Should a subscription whose trial begins on the thirty-first be billed on the thirty-first?** It's
+taken to begin when billing does, so a 14-day trial from January 31 is billed on each 14th. To keep
+the 31st, the first invoice would have to be for part of a period.
+
+**What should a canceled customer get, who pays a debt after its period has ended?** With 60 days of
+grace and February's renewal declined, one who cancels and then pays on March 10 loses access that
+day, and is never billed for March. Had they not paid, they could have watched until April 2. Had
+they paid and then canceled, they'd have been billed for March, and watched until April 1. So paying
+can end access before the grace period would have. The other choices are to bill the period in which
+they canceled, or to let the grace period run on. This needs a grace period longer than the billing
+period, as 30 days is in February.
+
+**Should a wait count the day on which it begins?** It does, if the habit's turn that day is still to
+come. So with `TopUp: 1` or `ReplaceCard: 1`, a card that runs out of funds by habit is mended the
+same day, and no renewal is declined for it, and with `TopUp: 6` it's empty for five days on average.
+Likewise `Resume: 1` takes back each cancellation at once. Counting from the next day would change
+what saved seeds give.
+
 ## Rules that must always hold
 1. No day of service is billed twice.
 2. A credit is never more than the cents that the card has paid for that billing period, nor more
