@@ -55,8 +55,6 @@ None.
 - A paused customer can change plan for free, and canceling ends their subscription at once.
 - A customer who comes back gets a new billing day. Invoice numbers carry on, and count void ones.
 - A plan is its name and terms together. Access goes by the name alone.
-- A habit's wait counts its first day, if that habit's turn is still to come. go/types.go says what
-  that means for a wait of 1.
 - A customer's history depends on the seed, their number and their habits, and on no other customer.
 - A saved seed gives the same choices from one version of this library to the next.
 - The calendar ends in 9999, so a period or a pause is at most 1,200 months, and the clock stops at

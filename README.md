@@ -56,6 +56,10 @@ for _, change := range report.AccessChanges {
 [go/example/compare.go](go/example/compare.go) does: advance a day, pass the customers' actions on to
 your code, run its nightly job, and compare. To script one case, use `AddCustomer` and `Act`.
 
+A habit's wait counts its first day, so a wait of 1 means that very day, unless the habit's turn has
+passed. With `TopUp: 1` or `ReplaceCard: 1`, a card that runs out of funds by habit is mended before
+any renewal is declined, and `Resume: 1` takes back each pause or cancellation at once.
+
 A year of 100,000 very restless customers (4 million events) takes about 13 seconds, and 3 GB as one
 report. Smaller steps give the same history in far less memory.
 

@@ -5,6 +5,11 @@ import ./terms { Plan }
 
 // The average number of days that a customer waits before doing something. On each day that they
 // could do it, the chance is one in this many.
+//
+// A wait counts its first day, so a wait of 1 means that very day, unless the habit's turn has
+// passed. They take turns in the order below. With a `top_up` or `replace_card` of 1, a card that
+// runs out of funds by habit is mended before any renewal is declined, and with a `resume` of 1,
+// each pause or cancellation is taken back at once.
 pub type Wait = Int where it >= 1
 
 // A customer never does a thing whose wait is none.

@@ -197,6 +197,23 @@ test "a wait is the average number of days" {
   expect 9_000 < happened.sum(event => event.date.day_of_year()) < 11_000
 }
 
+test "a wait counts its first day, so a wait of 1 undoes an earlier habit that very day" {
+  joiner = Habits { plans: [basic], sign_up: 1 }
+  (habits, first, second) = each(
+    (Habits { ..joiner, run_out_of_funds: 1, top_up: 1 }, "run_out_of_funds", "top_up"),
+    (Habits { ..joiner, run_out_of_funds: 1, replace_card: 1 }, "run_out_of_funds", "replace"),
+    (Habits { ..joiner, cancel: 1, resume: 1 }, "cancel", "resume"),
+    (Habits { ..joiner, pause: 1, resume: 1 }, "pause(1)", "resume"),
+  )
+  var clock = populated(1, habits)
+  _ = clock.advance_to(date("2027-01-31"))
+  expect clock.advance_to(date("2027-02-01")).map(describe) == [
+    "2027-01-31 {first}",
+    "2027-01-31 {second}",
+    "2027-02-01 period_end, #2 basic 2027-02-01..2027-03-01 1000, paid 1000",
+  ]
+}
+
 test "each habit leads to its own action" {
   joiner = Habits { plans: [standard], sign_up: 1 }
   choosy = Habits { plans: [basic, standard, premium] }

@@ -28,6 +28,11 @@ type Habits struct {
 
 	// Each of these is the average number of days that a customer waits before doing it, counting
 	// only days on which they could. Zero means never.
+	//
+	// A wait counts its first day. Each day the habits take their turns in this order, so a wait of 1
+	// means that very day, unless the habit's turn has passed. With TopUp or ReplaceCard at 1, a card
+	// that runs out of funds by habit is mended at once, and no renewal is declined for it. With
+	// Resume at 1, each pause or cancellation is taken back on the day that it's asked for.
 	SignUp        int
 	ComeBack      int // signs up again after a subscription has ended
 	Upgrade       int // picks a dearer plan of the same length
