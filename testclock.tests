@@ -119,6 +119,18 @@ test sum_up_choices {
   Int.min_value() => "3105 1385569834"
 }
 
+// The same for whole events, with all that they were billed.
+fn sum_up_history(seed: Int) -> Text {
+  var clock = populated(100, restless, seed)
+  lines = clock.run_a_year().map(event => "{event.customer} {describe(event)}")
+  "{lines.size} {crc.crc32(0, lines.join("\n"))}"
+}
+
+test sum_up_history {
+  2027            => "3606 470575701"
+  Int.min_value() => "3565 3424248254"
+}
+
 // Says who did what and when, without what it was billed.
 fn describe_choice(event: Event) -> Text? {
   :action(action) = event.cause else return none
