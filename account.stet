@@ -7,9 +7,9 @@ import ./audit {
   Books, are_timers, bills_what_is_watched, books, days_since, ends_access_fairly, follows_on,
   has_right_cause, is_credit_covered, keeps_billing_day, reports_action, times_billed,
 }
-import ./calendar { ClockDate, is_on_billing_day }
+import ./calendar { Cents, ClockDate, is_on_billing_day }
 import ./card { Card, changed_card }
-import ./events { AccessChange, Action, Cause, Event, Refusal }
+import ./events { AccessChange, Action, BalanceChange, Cause, Event, Refusal }
 import ./subscription { Facts, Subscription }
 import ./terms { Policy }
 
@@ -19,6 +19,8 @@ pub type Account {
   pub readonly card: Card = :good,
   pub readonly subscription: Subscription = :unsubscribed,
   pub readonly has_subscribed: Bool = false,
+  // Leftover credit, which goes toward later invoices. It outlasts any subscription.
+  pub readonly balance: Cents = 0,
   pub readonly policy: Frozen<Policy>,
   invoice_count: Int = 0,
   // Every event that the account has logged.
@@ -115,7 +117,9 @@ fn Account.facts(self) -> Facts {
   Facts {
     today: @today,
     card_works: @card is :good,
+    balance: @balance,
     grace_days: @policy.grace_days,
+    switch_at_once: @policy.switch_at_once,
     next_invoice: @invoice_count + 1,
     is_first_subscription: not @has_subscribed,
   }
@@ -145,7 +149,14 @@ fn Account.apply(edit self, take cause: Cause) -> Event {
   from = @subscription.access()
   to = step.next.access()
   access: AccessChange? = if from == to { none } else { AccessChange { from, to } }
-  event = Event { customer: @customer, date: @today, cause, billing: step.billing, access }
+  left = step.billing.balance_after(@balance)
+  balance: BalanceChange? = if left == @balance {
+    none
+  } else {
+    BalanceChange { from: @balance, to: left }
+  }
+
+  event = Event { customer: @customer, date: @today, cause, billing: step.billing, access, balance }
 
   // Taking each kind of subscription in turn keeps these searches short.
   spec before = books(@history)
@@ -160,6 +171,7 @@ fn Account.apply(edit self, take cause: Cause) -> Event {
   prove follows_on(before, event) by { cases @subscription }
 
   @subscription = step.next
+  @balance = left
   if to is not none { @has_subscribed = true }
   if event.billing.issued is not none { @invoice_count += 1 }
   @history = proof_only(@history + [event])

@@ -10,6 +10,7 @@ import ./terms { Plan, Policy }
 pub fn expect_rules_hold(history: [Event], policy: Policy, today: Date) {
   expect_days_billed_once(history)
   expect_credits_are_covered(history)
+  expect_no_cent_is_lost(history, policy)
   expect_periods_follow_on(history)
   expect_access_is_rightful(history, policy, today)
 }
@@ -46,29 +47,61 @@ fn count_period(edit billed: Map<Date, Int>, days: Period, change: Int) {
   }
 }
 
-// `standing` is the latest charge that was paid, and `from_card` is all that the card has paid for
-// its billing period.
+// `standing` is the latest charge that was paid, and `period_cents` is all that the card and the
+// balance have paid for its billing period, less what has gone back to the balance.
 fn expect_credits_are_covered(history: [Event]) {
-  var standing: Line? = none, owed: Invoice? = none, from_card = i128(0)
+  var standing: Line? = none, owed: Invoice? = none, period_cents = i128(0)
   for event in history {
     if event.billing.issued is some(invoice) {
       owed = invoice
-      expect invoice.total == invoice.charge.cents - (invoice.credit?.cents else 0)
+      expect money_for(invoice) == invoice.charge.cents - (invoice.credit?.cents else 0)
       if invoice.credit is some(credit) {
         paid = standing else panic("a credit came before any payment")
         expect credit.plan == paid.plan
         expect credit.days == Period { from: event.date, until: paid.days.until }
-        expect credit.cents <= from_card
+        expect credit.cents <= period_cents
         expect i128(credit.cents) * day_count(paid.days)
           <= i128(paid.cents) * day_count(credit.days)
       }
     }
 
     if owed is some(invoice) and settles(event, invoice) {
-      from_card = i128(invoice.total) + if invoice.credit is none { 0 } else { from_card }
+      period_cents = money_for(invoice) + if invoice.credit is none { 0 } else { period_cents }
       standing = invoice.charge
       owed = none
     }
+  }
+}
+
+fn money_for(invoice: Invoice) -> i128 {
+  i128(invoice.total) + invoice.from_balance - invoice.to_balance
+}
+
+// Follows the balance by the changes that are listed, and not by what the invoices say of it.
+fn expect_no_cent_is_lost(history: [Event], policy: Policy) {
+  var from_card = i128(0), sold = i128(0), balance = 0, owed: Invoice? = none
+  for event in history {
+    if event.billing.issued is some(invoice) {
+      owed = invoice
+
+      // The card is never asked for what the balance could have paid.
+      expect invoice.total == 0 or invoice.from_balance == balance
+      expect invoice.to_balance == 0 or (invoice.from_balance == 0 and invoice.total == 0)
+    }
+
+    if event.billing.payment is some(payment) and payment.is_paid { from_card += payment.cents }
+    if event.billing.voided is not none { owed = none }
+    if owed is some(invoice) and settles(event, invoice) {
+      sold += invoice.charge.cents - (invoice.credit?.cents else 0)
+      owed = none
+    }
+
+    if event.balance is some(change) {
+      expect policy.switch_at_once and change.from == balance and change.to != balance
+      balance = change.to
+    }
+
+    expect from_card == sold + balance + (owed?.from_balance else 0)
   }
 }
 

@@ -29,9 +29,19 @@ pub fn Line.rest_from(take self, day: Date) -> Line {
   Line { ..self, days: Period { from: day, until: @days.until }, cents }
 }
 
-// Each customer's invoices are numbered from 1. Only an upgrade has a credit, which is for the old
-// plan on the same days. The total is the charge less the credit.
-pub data Invoice { number: Int, charge: Line, credit: Line? = none, total: Cents }
+// Each customer's invoices are numbered from 1.
+pub data Invoice {
+  number: Int,
+  charge: Line,
+  // Only a change of plan has a credit, which is for the old plan's unused days.
+  credit: Line? = none,
+  // What it took from the customer's balance when it was issued.
+  from_balance: Cents = 0,
+  // What it added to the balance, because the credit was larger than the charge.
+  to_balance: Cents = 0,
+  // What's left for the card to pay.
+  total: Cents,
+}
 
 // An attempt to charge the card for an invoice.
 pub data Payment { invoice: Int, cents: Cents, is_paid: Bool }
@@ -40,11 +50,29 @@ pub data Payment { invoice: Int, cents: Cents, is_paid: Bool }
 // its days count as never billed.
 pub data Billing { issued: Invoice? = none, payment: Payment? = none, voided: Invoice? = none }
 
+// Returns the balance that this leaves. A void invoice gives back what it took.
+pub fn Billing.balance_after(self, before: Cents) -> Cents {
+  before
+    - (@issued?.from_balance else 0)
+    + (@issued?.to_balance else 0)
+    + (@voided?.from_balance else 0)
+}
+
+// A customer's balance before and after an event that changed it.
+pub data BalanceChange { from: Cents, to: Cents }
+
 // The names of the plans that a customer could watch before and after, with none for no access.
 pub data AccessChange { from: Text?, to: Text? }
 
 // One thing that happened, with all that it caused.
-pub data Event { customer: Int, date: Date, cause: Cause, billing: Billing, access: AccessChange? }
+pub data Event {
+  customer: Int,
+  date: Date,
+  cause: Cause,
+  billing: Billing,
+  access: AccessChange?,
+  balance: BalanceChange?,
+}
 
 // Why an action makes no sense for a customer just now.
 pub table Refusal    | message: Str {

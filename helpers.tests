@@ -26,6 +26,8 @@ pub fn describe(event: Event) -> Text {
   if event.billing.issued is some(invoice) {
     parts.push("#{invoice.number} {describe_line(invoice.charge)}")
     if invoice.credit is some(credit) { parts.push("credit {describe_line(credit)}") }
+    if invoice.from_balance > 0 { parts.push("takes {invoice.from_balance}") }
+    if invoice.to_balance > 0 { parts.push("adds {invoice.to_balance}") }
   }
 
   if event.billing.payment is some(payment) {
@@ -33,6 +35,7 @@ pub fn describe(event: Event) -> Text {
   }
 
   if event.billing.voided is some(invoice) { parts.push("void #{invoice.number}") }
+  if event.balance is some(change) { parts.push("balance {change.from} to {change.to}") }
   if event.access is some(change) { parts.push("watch {change.to else "nothing"}") }
   parts.join(", ")
 }

@@ -2,7 +2,7 @@
 // subscription and what was billed.
 
 import time { Date }
-import ./calendar { ClockDate, Months, Period, billing_date, period_around, share_of_share }
+import ./calendar { Cents, ClockDate, Months, Period, billing_date, period_around, share_of_share }
 import ./events { Action, Billing, Invoice, Line, Payment, Refusal, Timer }
 import ./terms { DayCount, Plan, Policy, is_upgrade }
 
@@ -11,8 +11,8 @@ pub type Subscription = unsubscribed | trial(Trial) | paid(Paid) | overdue(Overd
 // A trial keeps its length if the plan changes.
 pub data Trial { plan: Plan, started: Date, days: DayCount, is_leaving: Bool = false }
 
-// The term's plan was charged from `billed_from`, which is partway through its period after an
-// upgrade or an early resume.
+// The term's plan was charged from `billed_from`, which is partway through its period after a
+// change of plan or an early resume.
 pub data Paid { term: Term, billed_from: Date, next_plan: Plan? = none, ending: Ending = :renew }
 
 // A renewal that was declined, in its grace period.
@@ -36,7 +36,9 @@ pub type Ending = renew | pause(Months) | leave
 pub data Facts {
   today: ClockDate,
   card_works: Bool,
+  balance: Cents,
   grace_days: DayCount,
+  switch_at_once: Bool,
   next_invoice: Int,
   is_first_subscription: Bool,
 }
@@ -125,7 +127,8 @@ fn Subscription.change_plan(self, plan: Plan, facts: Facts) -> Step {
     :overdue(_) => fail Refusal.payment_overdue
     :trial(trial) if plan != trial.plan => Step { next: :trial(Trial { ..trial, plan }) }
     :paused(paused) if plan != paused.plan => Step { next: :paused(Paused { ..paused, plan }) }
-    :paid(paid) if is_upgrade(paid.term.plan, plan) => upgrade(paid, plan, facts)
+    :paid(paid) if takes_effect_at_once(paid.term.plan, plan, facts) =>
+      switch_plan(paid, plan, facts)
     :paid(paid) if plan != paid.plan_to_renew() => Step {
       next: :paid(Paid { ..paid, next_plan: plan }),
     }
@@ -135,27 +138,21 @@ fn Subscription.change_plan(self, plan: Plan, facts: Facts) -> Step {
 
 fn Paid.plan_to_renew(self) -> Plan { @next_plan else @term.plan }
 
-// Credits the rest of the period on the old plan, and charges it on the new one.
-fn upgrade(paid: Paid, plan: Plan, facts: Facts) -> Step {
-  proved require is_upgrade(paid.term.plan, plan)
-  claim result.billing.issued is some(invoice) and invoice.credit?.days == invoice.charge.days
+fn takes_effect_at_once(from: Plan, to: Plan, facts: Facts) -> Bool {
+  if facts.switch_at_once { to != from and to.months == from.months } else { is_upgrade(from, to) }
+}
 
+// Credits the old plan's unused days, and charges the new plan from today.
+fn switch_plan(paid: Paid, plan: Plan, facts: Facts) -> Step {
   term = Term { ..paid.term, plan }
 
   // A share of the old plan's price could come to a cent more than this share of what was paid.
   credit = paid.term.rest_from(paid.billed_from).rest_from(facts.today)
-  charge = term.rest_from(facts.today)
+  invoice = invoice_for(term, facts.today, facts, credit)
 
-  // Rounding can't make the dearer plan cost less, so an invoice never pays money out.
-  prove charge.cents >= credit.cents by {
+  // Rounding can't make a dearer plan cost less, so an upgrade never adds to the balance.
+  prove if is_upgrade(paid.term.plan, plan) { invoice.to_balance == 0 } by {
     share_of_share(term.period, paid.term.plan.cents, paid.billed_from, facts.today)
-  }
-
-  invoice = Invoice {
-    number: facts.next_invoice,
-    charge,
-    credit,
-    total: charge.cents - credit.cents,
   }
 
   pay_now(invoice, term, facts, if_declined: :paid(paid), ending: paid.ending)
@@ -270,9 +267,17 @@ fn retry(overdue: Overdue, facts: Facts) -> Step {
   Step { next, billing: Billing { payment: charge_card(overdue.invoice, facts) } }
 }
 
-fn invoice_for(term: Term, from: Date, facts: Facts) -> Invoice {
+// The charge is met by any credit first, then by the balance, and then by the card.
+fn invoice_for(term: Term, from: Date, facts: Facts, take credit: Line? = none) -> Invoice {
+  number = facts.next_invoice
   charge = term.rest_from(from)
-  Invoice { number: facts.next_invoice, charge, total: charge.cents }
+  owed = charge.cents - (credit?.cents else 0)
+  if owed < 0 {
+    return Invoice { number, charge, credit, to_balance: -owed, total: 0 }
+  }
+
+  from_balance = min(owed, facts.balance)
+  Invoice { number, charge, credit, from_balance, total: owed - from_balance }
 }
 
 fn issue(invoice: Invoice, facts: Facts) -> Billing {

@@ -262,17 +262,20 @@ test "a card works through its last month, and its replacement expires too" {
 }
 
 test "the rules hold for customers who act by habit" (seed: Int) {
-  var clock = populated(2, restless, seed)
+  policy = Policy { ..week_of_grace, switch_at_once: each(false, true) }
+  var clock = TestClock(date("2027-01-01"), policy, seed)
+  _ = clock.add_customers(2, restless)
   clock.audit_until(date("2028-01-01"))
 }
 
 test "the rules hold from the end of a month, through a leap year, under odd policies" {
-  policy = each(
+  grace = each(
     Policy {},
     Policy { grace_days: 1, retry_days: [1] },
     Policy { grace_days: 10, retry_days: [9, 2, 2] },
     Policy { grace_days: 100, retry_days: [31, 70, 100] },
   )
+  policy = Policy { ..grace, switch_at_once: each(false, true) }
   free = Plan { name: "free", cents: 0 }
   quarterly = Plan { name: "quarterly", cents: 2500, months: 3 }
   plans = [free, basic, standard, premium, with_trial, quarterly, Plan { ..quarterly, cents: 2999 }]

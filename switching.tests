@@ -1,0 +1,151 @@
+// Cases for a clock that switches plans at once. The auditor checks each history as it grows.
+
+import time { Date }
+import ./auditor { expect_rules_hold }
+import ./events { Action, Event }
+import ./habits { Habits }
+import ./helpers { basic, date, describe, week_of_grace, with_trial }
+import ./terms { Plan, Policy }
+import ./testclock { TestClock }
+
+const premium = Plan { name: "premium", cents: 2000 }
+const annual = Plan { name: "annual", cents: 9000, months: 12 }
+const deluxe = Plan { name: "deluxe", cents: 24_000, months: 12 }
+
+const at_once = Policy { ..week_of_grace, switch_at_once: true }
+
+// A clock with one customer.
+type Story { clock: TestClock, policy: Policy, today: Date, history: List<Event> = [] }
+
+fn signed_up(day: Str, plan: Plan, policy: Policy = at_once, habits: Habits = Habits {}) -> Story {
+  var story = Story { clock: TestClock(date(day), policy, 0), policy, today: date(day) }
+  _ = story.clock.add_customers(1, habits)
+  _ = story.does(:sign_up(plan))
+  story
+}
+
+// Each of these returns a line for each event.
+fn Story.does(edit self, action: Action) -> List<Text> { @record(@clock.act(0, action)) }
+
+fn Story.waits_until(edit self, day: Str) -> List<Text> {
+  @today = date(day)
+  @record(@clock.advance_to(date(day)))
+}
+
+fn Story.does_on(edit self, day: Str, action: Action) -> List<Text> {
+  _ = @waits_until(day)
+  @does(action)
+}
+
+fn Story.record(edit self, events: [Event]) -> List<Text> {
+  @history.extend(events)
+  expect_rules_hold(@history, @policy, @today)
+  events.map(describe)
+}
+
+// It's 2027-04-16, the balance is 500, and basic renews on 2027-05-01.
+fn downgraded(policy: Policy = at_once) -> Story {
+  var story = signed_up("2027-04-01", premium, policy)
+  _ = story.does_on("2027-04-16", :change_plan(basic))
+  story
+}
+
+test "a cheaper plan begins that day, and the leftover credit goes toward the renewal" {
+  var story = signed_up("2027-04-01", premium)
+  expect story.does_on("2027-04-16", :change_plan(basic)) == [
+    "2027-04-16 change_plan, #2 basic 2027-04-16..2027-05-01 500, "
+      + "credit premium 2027-04-16..2027-05-01 1000, adds 500, balance 0 to 500, watch basic",
+  ]
+  expect story.waits_until("2027-05-01") == [
+    "2027-05-01 period_end, #3 basic 2027-05-01..2027-06-01 1000, takes 500, paid 500, "
+      + "balance 500 to 0",
+  ]
+}
+
+test "without the setting, a cheaper plan still waits" {
+  var story = signed_up("2027-04-01", premium, week_of_grace)
+  expect story.does_on("2027-04-16", :change_plan(basic)) == ["2027-04-16 change_plan"]
+  expect story.waits_until("2027-05-01")
+    == ["2027-05-01 period_end, #2 basic 2027-05-01..2027-06-01 1000, paid 1000, watch basic"]
+}
+
+test "a switch between yearly plans keeps the year" {
+  var story = signed_up("2027-01-31", deluxe)
+  expect story.does_on("2027-03-10", :change_plan(annual)) == [
+    "2027-03-10 change_plan, #2 annual 2027-03-10..2028-01-31 8063, "
+      + "credit deluxe 2027-03-10..2028-01-31 21501, adds 13438, balance 0 to 13438, watch annual",
+  ]
+  expect story.waits_until("2028-01-31") == [
+    "2028-01-31 period_end, #3 annual 2028-01-31..2029-01-31 9000, takes 9000, "
+      + "balance 13438 to 4438",
+  ]
+}
+
+test "a switch by habit takes effect at once too" {
+  var story = signed_up("2027-04-01", premium, habits: Habits { plans: [basic], downgrade: 1 })
+  expect story.waits_until("2027-04-30") == [
+    "2027-04-01 change_plan, #2 basic 2027-04-01..2027-05-01 1000, "
+      + "credit premium 2027-04-01..2027-05-01 2000, adds 1000, balance 0 to 1000, watch basic",
+  ]
+}
+
+test "the present plan is refused, and so is any while an invoice is overdue" {
+  var story = downgraded()
+  expect story.does(:change_plan(basic)) fails :refused(:nothing_to_change)
+  _ = story.does(:card(:expire))
+  expect story.does_on("2027-05-01", :change_plan(each(premium, annual))) fails :refused(
+    :payment_overdue
+  )
+}
+
+test "a change during a trial or a pause is still free" {
+  var trying = signed_up("2027-04-01", with_trial), away = downgraded()
+  expect trying.does(:change_plan(annual)) == ["2027-04-01 change_plan, watch annual"]
+  _ = away.does(:pause(1))
+  expect away.does_on("2027-05-10", :change_plan(annual)) == ["2027-05-10 change_plan"]
+}
+
+test "the balance outlasts a pause, and goes toward the invoice that ends it" {
+  var story = downgraded()
+  _ = story.does(:pause(1))
+  expect story.waits_until("2027-05-22") == ["2027-05-01 period_end, watch nothing"]
+  var early = copy story
+  expect story.waits_until("2027-06-01") == [
+    "2027-06-01 pause_end, #3 basic 2027-06-01..2027-07-01 1000, takes 500, paid 500, "
+      + "balance 500 to 0, watch basic",
+  ]
+
+  _ = early.does(:card(:expire))
+  expect early.does(:resume) == [
+    "2027-05-22 resume, #3 basic 2027-05-22..2027-06-01 322, takes 322, balance 500 to 178, "
+      + "watch basic",
+  ]
+}
+
+test "a retry asks only for what the balance left" {
+  var story = downgraded()
+  _ = story.does(:card(:run_out_of_funds))
+  _ = story.does_on("2027-05-02", :card(:top_up))
+  expect story.waits_until("2027-05-31") == ["2027-05-04 retry, paid 500"]
+}
+
+test "with no grace period, a declined renewal leaves the balance as it was" {
+  var story = downgraded(Policy { switch_at_once: true })
+  _ = story.does(:card(:expire))
+  expect story.waits_until("2027-05-01") == [
+    "2027-05-01 period_end, #3 basic 2027-05-01..2027-06-01 1000, takes 500, declined 500, "
+      + "void #3, watch nothing",
+  ]
+}
+
+// The card pays only once the balance is empty, so no balance can outgrow the dearest plan.
+test "the largest price can go to the balance and back, again and again" {
+  most = Int.max_value()
+  dearest = Plan { name: "dearest", cents: most }
+  var story = signed_up("2027-04-01", dearest)
+  for _ in 0..3 {
+    expect story.does(:change_plan(Plan { name: "free", cents: 0 }))[0]
+      .contains("adds {most}, balance 0 to {most},")
+    expect story.does(:change_plan(dearest))[0].contains("takes {most}, balance {most} to 0,")
+  }
+}
