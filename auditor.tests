@@ -113,7 +113,7 @@ fn day_count(days: Period) -> Int { time.days_between(days.from, days.until) }
 
 // Counts every billing date in whole months from the day that billing began, so none can drift.
 fn expect_periods_follow_on(history: [Event]) {
-  var chosen: Plan? = none, began: Date? = none, months_done = 0, pause = 0
+  var chosen: Plan? = none, billed: Plan? = none, began: Date? = none, months_done = 0, pause = 0
   for event in history {
     is_void = event.billing.voided is not none
     match event.cause {
@@ -135,7 +135,11 @@ fn expect_periods_follow_on(history: [Event]) {
     plan = chosen else panic("an invoice came before any plan was chosen")
     var start = months_done, length = Int(plan.months)
     match event.cause {
-      :action(:change_plan(_)) => length = 0
+      :action(:change_plan(wanted)) if wanted.months == billed?.months => length = 0
+      :action(:change_plan(wanted)) => {
+        length = wanted.months
+        while months_after(first, start) > event.date { start -= 1 }
+      }
       :action(:resume) => while months_after(first, start + 1) <= event.date { start += 1 }
       :timer(:pause_end) => start += replace(edit pause, 0)
       else => {}
@@ -143,7 +147,10 @@ fn expect_periods_follow_on(history: [Event]) {
 
     from = if event.cause is :action(_) { event.date } else { months_after(first, start) }
     expect invoice.charge.days == Period { from, until: months_after(first, start + length) }
-    if not is_void { months_done = start + length }
+    if not is_void {
+      months_done = start + length
+      billed = plan
+    }
   }
 }
 
@@ -179,6 +186,13 @@ fn expect_access_is_rightful(history: [Event], policy: Policy, today: Date) {
       }
 
       if owed is some(invoice) and settles(event, invoice) {
+        // A credit takes back all that was earned from today on.
+        if invoice.credit is not none {
+          for edit right in rights.earned {
+            right.days = min(right.days, time.days_between(right.from, day))
+          }
+        }
+
         days = invoice.charge.days
         rights.earned.push(Right { from: days.from, days: day_count(days) })
         rights.grace = none

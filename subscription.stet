@@ -139,12 +139,17 @@ fn Subscription.change_plan(self, plan: Plan, facts: Facts) -> Step {
 fn Paid.plan_to_renew(self) -> Plan { @next_plan else @term.plan }
 
 fn takes_effect_at_once(from: Plan, to: Plan, facts: Facts) -> Bool {
-  if facts.switch_at_once { to != from and to.months == from.months } else { is_upgrade(from, to) }
+  if facts.switch_at_once { to != from } else { is_upgrade(from, to) }
 }
 
-// Credits the old plan's unused days, and charges the new plan from today.
+// Credits the old plan's unused days, and charges the new plan from today. A plan of another length
+// gets a new period, as in an early resume.
 fn switch_plan(paid: Paid, plan: Plan, facts: Facts) -> Step {
-  term = Term { ..paid.term, plan }
+  term = if plan.months == paid.term.plan.months {
+    Term { ..paid.term, plan }
+  } else {
+    term_around(facts.today, plan, paid.term.billing_day)
+  }
 
   // A share of the old plan's price could come to a cent more than this share of what was paid.
   credit = paid.term.rest_from(paid.billed_from).rest_from(facts.today)

@@ -81,6 +81,113 @@ test "a switch between yearly plans keeps the year" {
   ]
 }
 
+test "a longer plan gets a new period, from the latest monthly billing date" {
+  var story = signed_up("2027-01-31", basic)
+  expect story.does_on("2027-03-10", :change_plan(annual)) == [
+    "2027-03-10 change_plan, #3 annual 2027-03-10..2028-02-29 8754, "
+      + "credit basic 2027-03-10..2027-03-31 677, paid 8077, watch annual",
+  ]
+  expect story.waits_until("2028-02-29")
+    == ["2028-02-29 period_end, #4 annual 2028-02-29..2029-02-28 9000, paid 9000"]
+}
+
+const annual_to_premium = "2027-03-10 change_plan, #2 premium 2027-03-10..2027-03-31 1354, "
+  + "credit annual 2027-03-10..2028-01-31 8063, adds 6709, balance 0 to 6709, watch premium"
+
+// It's 2027-03-10, the balance is 6,709, and premium renews on 2027-03-31.
+fn gone_monthly() -> Story {
+  var story = signed_up("2027-01-31", annual)
+  expect story.does_on("2027-03-10", :change_plan(premium)) == [annual_to_premium]
+  story
+}
+
+const renewals_from_the_balance: List<Text> = [
+  "2027-03-31 period_end, #3 premium 2027-03-31..2027-04-30 2000, takes 2000, balance 6709 to 4709",
+  "2027-04-30 period_end, #4 premium 2027-04-30..2027-05-31 2000, takes 2000, balance 4709 to 2709",
+  "2027-05-31 period_end, #5 premium 2027-05-31..2027-06-30 2000, takes 2000, balance 2709 to 709",
+]
+
+test "what's left of a year pays for months, which keep the billing day" {
+  var story = gone_monthly()
+  expect story.waits_until("2027-06-29") == renewals_from_the_balance
+  expect story.waits_until("2027-06-30") == [
+    "2027-06-30 period_end, #6 premium 2027-06-30..2027-07-31 2000, takes 709, paid 1291, "
+      + "balance 709 to 0",
+  ]
+}
+
+test "a lapse gives back what its invoice took, and the next sign-up takes it" {
+  var story = gone_monthly()
+  _ = story.does_on("2027-03-11", :card(:expire))
+  expect story.waits_until("2027-06-29") == renewals_from_the_balance
+  expect story.waits_until("2027-08-05") == [
+    "2027-06-30 period_end, #6 premium 2027-06-30..2027-07-31 2000, takes 709, declined 1291, "
+      + "balance 709 to 0",
+    "2027-07-03 retry, declined 1291",
+    "2027-07-07 retry, declined 1291",
+    "2027-07-07 grace_end, void #6, balance 0 to 709, watch nothing",
+  ]
+  expect story.does(:card(:replace)) == ["2027-08-05 replace"]
+  expect story.does(:sign_up(basic)) == [
+    "2027-08-05 sign_up, #7 basic 2027-08-05..2027-09-05 1000, takes 709, paid 291, "
+      + "balance 709 to 0, watch basic",
+  ]
+}
+
+test "a declined switch changes nothing" {
+  var story = gone_monthly()
+  _ = story.does_on("2027-03-11", :card(:expire))
+  expect story.does_on("2027-03-20", :change_plan(deluxe)) == [
+    "2027-03-20 change_plan, #3 deluxe 2027-03-20..2028-02-29 22688, "
+      + "credit premium 2027-03-20..2027-03-31 709, takes 6709, declined 15270, void #3",
+  ]
+  expect story.waits_until("2027-03-31") == [
+    "2027-03-31 period_end, #4 premium 2027-03-31..2027-04-30 2000, takes 2000, "
+      + "balance 6709 to 4709",
+  ]
+}
+
+test "a charge that the balance paid can be credited" {
+  var story = gone_monthly()
+  expect story.does_on("2027-04-15", :change_plan(basic)) == [
+    "2027-04-15 change_plan, #4 basic 2027-04-15..2027-04-30 500, "
+      + "credit premium 2027-04-15..2027-04-30 1000, adds 500, balance 4709 to 5209, watch basic",
+  ]
+}
+
+test "a waiting cancellation takes effect when the new paid time ends, and pays nothing out" {
+  var story = signed_up("2027-01-31", annual)
+  _ = story.does_on("2027-03-01", :cancel)
+  expect story.does_on("2027-03-10", :change_plan(premium)) == [annual_to_premium]
+  expect story.waits_until("2028-03-31") == ["2027-03-31 period_end, watch nothing"]
+  expect story.does(:sign_up(basic)) == [
+    "2028-03-31 sign_up, #3 basic 2028-03-31..2028-04-30 1000, takes 1000, balance 6709 to 5709, "
+      + "watch basic",
+  ]
+}
+
+test "a waiting pause begins when the new paid time ends" {
+  var story = signed_up("2027-01-31", annual)
+  _ = story.does(:pause(2))
+  expect story.does_on("2027-03-10", :change_plan(premium)) == [annual_to_premium]
+  expect story.waits_until("2027-05-31") == [
+    "2027-03-31 period_end, watch nothing",
+    "2027-05-31 pause_end, #3 premium 2027-05-31..2027-06-30 2000, takes 2000, "
+      + "balance 6709 to 4709, watch premium",
+  ]
+}
+
+test "a switch on a billing date gets a whole period, and switching back begins a new year" {
+  var story = signed_up("2027-01-31", annual)
+  expect story.does_on("2027-04-30", :change_plan(basic))[0]
+    .contains("#2 basic 2027-04-30..2027-05-31 1000,")
+  expect story.does(:change_plan(annual)) == [
+    "2027-04-30 change_plan, #3 annual 2027-04-30..2028-04-30 9000, "
+      + "credit basic 2027-04-30..2027-05-31 1000, takes 5805, paid 2195, balance 5805 to 0, "
+      + "watch annual",
+  ]
+}
+
 test "a switch by habit takes effect at once too" {
   var story = signed_up("2027-04-01", premium, habits: Habits { plans: [basic], downgrade: 1 })
   expect story.waits_until("2027-04-30") == [

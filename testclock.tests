@@ -28,6 +28,14 @@ test "a call that fails says why" {
   expect explain(:refused(:not_subscribed)) == "the customer has no subscription"
 }
 
+test "a switch to the longest period fits on the clock's last day" {
+  var clock = TestClock(date("9899-12-31"), Policy { switch_at_once: true }, 0)
+  ann = clock.add_customers(1, Habits {})
+  _ = clock.act(ann, :sign_up(basic))
+  century = Plan { name: "century", cents: Int.max_value(), months: 1200 }
+  expect describe(clock.act(ann, :change_plan(century))[0]).contains("9899-12-31..9999-12-31")
+}
+
 test "the longest period fits on the clock's last day" {
   var clock = TestClock(date("9899-12-31"), week_of_grace, 0)
   century = Plan { name: "century", cents: Int.max_value(), months: 1200 }
