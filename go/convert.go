@@ -46,8 +46,9 @@ func policyToC(config Config, pins *runtime.Pinner) C.testclock_Policy {
 		days[i] = C.int64_t(day)
 	}
 	return C.testclock_Policy{
-		grace_days: C.int64_t(config.GraceDays),
-		retry_days: C.testclock_IntList{data: pinned(days, pins), size: C.size_t(len(days))},
+		grace_days:     C.int64_t(config.GraceDays),
+		retry_days:     C.testclock_IntList{data: pinned(days, pins), size: C.size_t(len(days))},
+		switch_at_once: C.bool(config.SwitchAtOnce),
 	}
 }
 
@@ -148,6 +149,13 @@ func (report *Report) add(events []C.testclock_Event) {
 				To:    textOrEmpty(access.value.to),
 			})
 		}
+		if balance := event.balance; balance.is_some {
+			report.BalanceChanges = append(report.BalanceChanges, BalanceChange{
+				Cause: cause,
+				From:  int64(balance.value.from),
+				To:    int64(balance.value.to),
+			})
+		}
 	}
 }
 
@@ -187,10 +195,12 @@ func planFromC(plan *C.testclock_Plan) Plan {
 
 func invoiceFromC(cause Event, from *C.testclock_Invoice) Invoice {
 	invoice := Invoice{
-		Cause:  cause,
-		Number: int(from.number),
-		Charge: lineFromC(&from.charge),
-		Total:  int64(from.total),
+		Cause:       cause,
+		Number:      int(from.number),
+		Charge:      lineFromC(&from.charge),
+		Total:       int64(from.total),
+		FromBalance: int64(from.from_balance),
+		ToBalance:   int64(from.to_balance),
 	}
 	if from.credit.is_some {
 		invoice.Credit = lineFromC(&from.credit.value)

@@ -11,6 +11,10 @@ type Config struct {
 	// of RetryDays. Both count from the first attempt, and no retry may be later than GraceDays.
 	GraceDays int
 	RetryDays []int
+
+	// With SwitchAtOnce, every change of plan in paid time takes effect that day, and leftover credit
+	// goes to the customer's balance. Without it only an upgrade does, and every balance stays zero.
+	SwitchAtOnce bool
 }
 
 // A Plan costs Cents for each period of Months, in advance.
@@ -103,8 +107,11 @@ type Invoice struct {
 	Cause  Event
 	Number int // from 1, for each customer
 	Charge Line
-	Credit Line  // the old plan's unused days in an upgrade, and otherwise the zero Line
-	Total  int64 // the charge less the credit
+	Credit Line  // the old plan's unused days in a change of plan, and otherwise the zero Line
+	Total  int64 // what's left for the card, after the credit and the balance
+
+	FromBalance int64 // what it took from the balance when it was issued, which a Void gives back
+	ToBalance   int64 // what it added to the balance, because the credit was larger than the charge
 }
 
 // A Payment is an attempt to charge the card. An invoice whose total is zero needs none.
@@ -127,12 +134,20 @@ type AccessChange struct {
 	From, To string
 }
 
+// A BalanceChange gives a customer's balance before and after an event, in cents. An event that
+// leaves the balance as it found it has none, even if it issued an invoice and voided it.
+type BalanceChange struct {
+	Cause    Event
+	From, To int64
+}
+
 // A Report has what happened during one call. Each list is in the order that things happened, and
 // its items can be compared with ==.
 type Report struct {
-	Events        []Event
-	Invoices      []Invoice
-	Payments      []Payment
-	Voids         []Void
-	AccessChanges []AccessChange
+	Events         []Event
+	Invoices       []Invoice
+	Payments       []Payment
+	Voids          []Void
+	AccessChanges  []AccessChange
+	BalanceChanges []BalanceChange
 }
