@@ -33,7 +33,8 @@ func (r run) compare() (map[testclock.Kind]int, error) {
 
 	w := &world{cards: map[int]testclock.Kind{}}
 	w.system = billing.System{
-		World: w, Today: clock.Today(), GraceDays: r.config.GraceDays, RetryDays: r.config.RetryDays, Bug: r.bug,
+		World: w, Today: clock.Today(), GraceDays: r.config.GraceDays, RetryDays: r.config.RetryDays,
+		SwitchAtOnce: r.config.SwitchAtOnce, Bug: r.bug,
 	}
 	counts := map[testclock.Kind]int{}
 	for range r.days {
@@ -100,6 +101,9 @@ func (w *world) Charge(customer, invoice int, cents int64) bool {
 func (w *world) Issue(customer int, invoice billing.Invoice) {
 	w.record(customer, invoiceText(invoice))
 }
+func (w *world) MoveBalance(customer int, from, to int64) {
+	w.record(customer, balanceText(from, to))
+}
 func (w *world) Void(customer, invoice int)          { w.record(customer, voidText(invoice)) }
 func (w *world) SetAccess(customer int, plan string) { w.record(customer, accessText(plan)) }
 func (w *world) record(customer int, text string)    { w.got[entry{w.system.Today, customer, text}]++ }
@@ -123,7 +127,7 @@ func (w *world) check(report testclock.Report) error {
 	for _, i := range report.Invoices {
 		expect(i.Cause, invoiceText(billing.Invoice{
 			Number: i.Number, Plan: i.Charge.Plan, From: i.Charge.From, Until: i.Charge.Until,
-			Charge: i.Charge.Cents, Credit: i.Credit.Cents,
+			Charge: i.Charge.Cents, Credit: i.Credit.Cents, Taken: i.FromBalance, Added: i.ToBalance, Total: i.Total,
 		}))
 	}
 	for _, payment := range report.Payments {
@@ -134,6 +138,9 @@ func (w *world) check(report testclock.Report) error {
 	}
 	for _, change := range report.AccessChanges {
 		expect(change.Cause, accessText(change.To))
+	}
+	for _, change := range report.BalanceChanges {
+		expect(change.Cause, balanceText(change.From, change.To))
 	}
 	for got, count := range w.got {
 		if count > 0 {
@@ -150,13 +157,15 @@ func (w *world) check(report testclock.Report) error {
 }
 
 func invoiceText(i billing.Invoice) string {
-	return fmt.Sprintf("invoice %d for %s from %s to %s, charging %d and crediting %d",
-		i.Number, i.Plan, i.From.Format(time.DateOnly), i.Until.Format(time.DateOnly), i.Charge, i.Credit)
+	return fmt.Sprintf("invoice %d for %s from %s to %s, charging %d, crediting %d, taking %d, adding %d and totaling %d",
+		i.Number, i.Plan, i.From.Format(time.DateOnly), i.Until.Format(time.DateOnly), i.Charge, i.Credit,
+		i.Taken, i.Added, i.Total)
 }
 
 func paymentText(invoice int, cents int64, paid bool) string {
 	return fmt.Sprintf("payment of %d for invoice %d, paid: %t", cents, invoice, paid)
 }
 
-func voidText(invoice int) string   { return fmt.Sprintf("void invoice %d", invoice) }
-func accessText(plan string) string { return fmt.Sprintf("access to %q", plan) }
+func balanceText(from, to int64) string { return fmt.Sprintf("balance from %d to %d", from, to) }
+func voidText(invoice int) string       { return fmt.Sprintf("void invoice %d", invoice) }
+func accessText(plan string) string     { return fmt.Sprintf("access to %q", plan) }

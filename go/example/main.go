@@ -36,6 +36,7 @@ func main() {
 	flag.Int64Var(&r.config.Seed, "seed", r.config.Seed, "the seed")
 	flag.IntVar(&r.customers, "customers", r.customers, "how many customers there are")
 	flag.IntVar(&r.days, "days", r.days, "how many days to run")
+	flag.BoolVar(&r.config.SwitchAtOnce, "switch-at-once", false, "switch plans at once, and keep balances")
 	flag.Func("bug", fmt.Sprint("one of ", billing.Bugs), func(name string) error {
 		if r.bug = billing.Bug(name); !slices.Contains(billing.Bugs, r.bug) {
 			return fmt.Errorf("there's no such bug")

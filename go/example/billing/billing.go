@@ -13,7 +13,7 @@ type Bug string
 const (
 	NoBug          Bug = ""
 	DriftingDate   Bug = "drifting-date"    // renews a month after the last date, so the 31st is lost
-	FullCredit     Bug = "full-credit"      // credits the whole period in an upgrade
+	FullCredit     Bug = "full-credit"      // credits the whole period in a change of plan
 	ShortGrace     Bug = "short-grace"      // ends a grace period a day early
 	ForgetsLeapDay Bug = "forgets-leap-day" // gives every February 28 days
 )
@@ -32,6 +32,8 @@ type Invoice struct {
 	Plan           string
 	From, Until    time.Time
 	Charge, Credit int64
+	Taken, Added   int64 // from and to the balance
+	Total          int64
 }
 
 // A World is what the billing code talks to: the card processor, the books and the video player.
@@ -40,15 +42,17 @@ type World interface {
 	Issue(customer int, invoice Invoice)
 	Void(customer, invoice int)
 	SetAccess(customer int, plan string)
+	MoveBalance(customer int, from, to int64)
 }
 
 type System struct {
-	World     World
-	Today     time.Time
-	GraceDays int
-	RetryDays []int
-	Bug       Bug
-	accounts  []*account
+	World        World
+	Today        time.Time
+	GraceDays    int
+	RetryDays    []int
+	SwitchAtOnce bool
+	Bug          Bug
+	accounts     []*account
 }
 
 type status int
@@ -73,8 +77,10 @@ type account struct {
 	pauseMonths    int
 	canceling      bool
 	hasSubscribed  bool
-	invoices       int
+	invoice        Invoice // the latest one
 	access         string
+	balance        int64
+	postedBalance  int64 // what the World was last told
 }
 
 // RunDay is the nightly job, which has to run for every day.
@@ -106,14 +112,24 @@ func (s *System) ChangePlan(customer int, plan Plan) {
 	switch {
 	case a.status != active:
 		a.plan, a.nextPlan = plan, plan
-	case plan.Months != a.plan.Months || plan.Cents <= a.plan.Cents:
-		a.nextPlan = plan
-	case s.Bug == FullCredit:
-		s.sell(a, plan, a.from, a.until, a.plan.Cents)
+	case s.SwitchAtOnce || plan.Months == a.plan.Months && plan.Cents > a.plan.Cents:
+		s.switchPlan(a, plan)
 	default:
-		s.sell(a, plan, a.from, a.until, s.prorate(a.paidCents, a.paidFrom, a.until))
+		a.nextPlan = plan
 	}
 	s.become(a, a.status)
+}
+
+func (s *System) switchPlan(a *account, plan Plan) {
+	credit := s.prorate(a.paidCents, a.paidFrom, a.until)
+	if s.Bug == FullCredit {
+		credit = a.plan.Cents
+	}
+	from, until := a.from, a.until
+	if plan.Months != a.plan.Months {
+		from, until = s.newPeriod(a, plan)
+	}
+	s.sell(a, plan, from, until, credit)
 }
 
 func (s *System) Pause(customer, months int) {
@@ -135,11 +151,7 @@ func (s *System) Resume(customer int) {
 	if a.status != paused {
 		return
 	}
-	from := s.monthsOn(a, s.Today, 0)
-	if from.After(s.Today) {
-		from = s.monthsOn(a, s.Today, -1)
-	}
-	if s.sell(a, a.plan, from, s.monthsOn(a, from, a.plan.Months), 0) {
+	if from, until := s.newPeriod(a, a.plan); s.sell(a, a.plan, from, until, 0) {
 		s.become(a, active)
 	}
 }
@@ -197,21 +209,27 @@ func (s *System) chase(a *account) {
 }
 
 func (s *System) retry(a *account) {
-	if s.World.Charge(a.id, a.invoices, a.plan.Cents) {
+	if s.World.Charge(a.id, a.invoice.Number, a.invoice.Total) {
 		s.become(a, active)
 	}
 }
 
 func (s *System) writeOff(a *account) {
-	s.World.Void(a.id, a.invoices)
+	s.void(a)
 	s.become(a, ended)
+}
+
+func (s *System) void(a *account) {
+	s.World.Void(a.id, a.invoice.Number)
+	a.balance += a.invoice.Taken
 }
 
 // sell bills what's left of a period, and moves the customer to it if they pay.
 func (s *System) sell(a *account, plan Plan, from, until time.Time, credit int64) bool {
 	charge := s.prorate(plan.Cents, from, until)
 	if !s.bill(a, Invoice{Plan: plan.Name, From: s.Today, Until: until, Charge: charge, Credit: credit}) {
-		s.World.Void(a.id, a.invoices)
+		s.void(a)
+		s.postBalance(a)
 		return false
 	}
 	a.plan, a.nextPlan, a.from, a.until = plan, plan, from, until
@@ -220,15 +238,26 @@ func (s *System) sell(a *account, plan Plan, from, until time.Time, credit int64
 }
 
 func (s *System) bill(a *account, invoice Invoice) (paid bool) {
-	a.invoices++
-	invoice.Number = a.invoices
+	left := a.balance + invoice.Credit - invoice.Charge
+	invoice.Total, left = max(-left, 0), max(left, 0)
+	invoice.Taken, invoice.Added = max(a.balance-left, 0), max(left-a.balance, 0)
+	invoice.Number = a.invoice.Number + 1
+	a.invoice, a.balance = invoice, left
 	s.World.Issue(a.id, invoice)
-	total := invoice.Charge - invoice.Credit
-	return total == 0 || s.World.Charge(a.id, invoice.Number, total)
+	return invoice.Total == 0 || s.World.Charge(a.id, invoice.Number, invoice.Total)
+}
+
+// postBalance waits until an invoice's first attempt is over, so one that's void at once posts nothing.
+func (s *System) postBalance(a *account) {
+	if a.balance != a.postedBalance {
+		s.World.MoveBalance(a.id, a.postedBalance, a.balance)
+		a.postedBalance = a.balance
+	}
 }
 
 func (s *System) become(a *account, status status) {
 	a.status = status
+	s.postBalance(a)
 	access := ""
 	if status != ended && status != paused {
 		access, a.hasSubscribed = a.plan.Name, true
@@ -241,6 +270,15 @@ func (s *System) become(a *account, status status) {
 
 func (s *System) prorate(cents int64, from, until time.Time) int64 {
 	return cents * daysBetween(s.Today, until) / daysBetween(from, until)
+}
+
+// newPeriod returns a period of plan that begins on the customer's latest monthly billing date.
+func (s *System) newPeriod(a *account, plan Plan) (from, until time.Time) {
+	from = s.monthsOn(a, s.Today, 0)
+	if from.After(s.Today) {
+		from = s.monthsOn(a, s.Today, -1)
+	}
+	return from, s.monthsOn(a, from, plan.Months)
 }
 
 // monthsOn returns the customer's billing date in a later or earlier month.
