@@ -72,3 +72,12 @@ func TestEachBugIsCaught(t *testing.T) {
 		}
 	})
 }
+
+func TestAVoidThatKeepsTheBalanceIsCaught(t *testing.T) {
+	r := usualRun()
+	r.config.SwitchAtOnce, r.bug = true, billing.VoidKeepsBalance
+	words := "want balance from 0 to 820, after grace_end"
+	if _, err := r.compare(); err == nil || !strings.Contains(err.Error(), words) {
+		t.Errorf("got %v, want a difference with %q", err, words)
+	}
+}

@@ -41,6 +41,10 @@ func main() {
 		if r.bug = billing.Bug(name); !slices.Contains(billing.Bugs, r.bug) {
 			return fmt.Errorf("there's no such bug")
 		}
+		// Without the setting nobody has a balance, so this bug could never show.
+		if r.bug == billing.VoidKeepsBalance {
+			r.config.SwitchAtOnce = true
+		}
 		return nil
 	})
 	flag.Parse()

@@ -11,14 +11,15 @@ import (
 type Bug string
 
 const (
-	NoBug          Bug = ""
-	DriftingDate   Bug = "drifting-date"    // renews a month after the last date, so the 31st is lost
-	FullCredit     Bug = "full-credit"      // credits the whole period in a change of plan
-	ShortGrace     Bug = "short-grace"      // ends a grace period a day early
-	ForgetsLeapDay Bug = "forgets-leap-day" // gives every February 28 days
+	NoBug            Bug = ""
+	DriftingDate     Bug = "drifting-date"      // renews a month after the last date, so the 31st is lost
+	FullCredit       Bug = "full-credit"        // credits the whole period in a change of plan
+	ShortGrace       Bug = "short-grace"        // ends a grace period a day early
+	ForgetsLeapDay   Bug = "forgets-leap-day"   // gives every February 28 days
+	VoidKeepsBalance Bug = "void-keeps-balance" // voids an invoice without giving back what it took
 )
 
-var Bugs = []Bug{DriftingDate, FullCredit, ShortGrace, ForgetsLeapDay}
+var Bugs = []Bug{DriftingDate, FullCredit, ShortGrace, ForgetsLeapDay, VoidKeepsBalance}
 
 type Plan struct {
 	Name      string
@@ -221,7 +222,9 @@ func (s *System) writeOff(a *account) {
 
 func (s *System) void(a *account) {
 	s.World.Void(a.id, a.invoice.Number)
-	a.balance += a.invoice.Taken
+	if s.Bug != VoidKeepsBalance {
+		a.balance += a.invoice.Taken
+	}
 }
 
 // sell bills what's left of a period, and moves the customer to it if they pay.
