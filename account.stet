@@ -5,7 +5,8 @@ part account_proofs
 import time { Date }
 import ./audit {
   Books, are_timers, bills_what_is_watched, books, days_since, ends_access_fairly, follows_on,
-  has_right_cause, is_credit_covered, keeps_billing_day, reports_action, times_billed,
+  has_no_balance, has_right_cause, has_right_total, is_credit_covered, keeps_billing_day,
+  reports_action, times_billed,
 }
 import ./calendar { Cents, ClockDate, is_on_billing_day }
 import ./card { Card, changed_card }
@@ -30,6 +31,11 @@ pub type Account {
   claim every day: Date { 0 <= times_billed(@history, day) <= 1 }
   // **A credit never exceeds the cents paid.**
   claim every at, event in @history { is_credit_covered(books(@history[..at]), event) }
+  // **No cent appears or vanishes.**
+  claim every at, event in @history { books(@history[..at]).after(event).has_every_cent() }
+  // **The balance is spent before the card is tried, and is only used with "switch at once".**
+  claim every at, event in @history { has_right_total(books(@history[..at]), event) }
+  claim every event in @history { @policy.switch_at_once or has_no_balance(event) }
   // **A subscription returns to its billing day after a shorter month.**
   claim every at, event in @history { keeps_billing_day(books(@history[..at]), event) }
   // **Each period is as long as its plan says, and follows the last with no gap but a pause.**
@@ -39,13 +45,15 @@ pub type Account {
     ends_access_fairly(books(@history[..at]), event, @policy.grace_days)
   }
 
-  // **Every invoice and every change in access comes with the event that caused it.**
+  // **Every invoice and every change in access or balance comes with the event that caused it.**
   claim every at, event in @history { has_right_cause(books(@history[..at]), event, @policy) }
   claim every event in @history { event.customer == @customer }
 
   // These carry the proofs from one event to the next.
   claim is_well_formed(@subscription, @today)
   claim matches_books(@subscription, books(@history))
+  claim @balance == books(@history).balance and books(@history).has_every_cent()
+  claim matches_policy(@subscription, @balance, @policy)
   claim matches_requests(@subscription, books(@history))
   claim matches_timers(@subscription, @today, books(@history), @policy.grace_days)
   claim @has_subscribed == books(@history).has_subscribed()
@@ -169,6 +177,10 @@ fn Account.apply(edit self, take cause: Cause) -> Event {
   prove is_well_formed(next, @today) by { cases @subscription }
   prove has_right_cause(before, event, @policy) by { cases @subscription }
   prove follows_on(before, event) by { cases @subscription }
+  prove matches_policy(next, left, @policy) by { cases @subscription }
+  prove after.has_every_cent() by { cases @subscription }
+  prove has_right_total(before, event) by { cases @subscription }
+  prove is_credit_covered(before, event) by { cases @subscription }
 
   @subscription = step.next
   @balance = left

@@ -49,10 +49,21 @@ spec fn matches_books(subscription: Subscription, totals: Books) -> Bool {
     :overdue(overdue) => totals.unpaid == some((overdue.invoice, overdue.since))
       and totals.billing_day == overdue.term.billing_day
       and totals.period_cents == 0
-      and overdue.invoice.total == overdue.term.plan.cents
+      and overdue.invoice.total + overdue.invoice.from_balance == overdue.term.plan.cents
+      and overdue.invoice.to_balance == 0
       and overdue.invoice.total > 0
     :paused(paused) => totals.unpaid is none and totals.billing_day == paused.billing_day
     else => totals.unpaid is none
+  }
+}
+
+// With "switch at once" no plan is ever waiting, and without it there's never a balance.
+spec fn matches_policy(subscription: Subscription, balance: Int, policy: Policy) -> Bool {
+  match subscription {
+    :paid(paid) if policy.switch_at_once => paid.next_plan is none
+    _ if policy.switch_at_once => true
+    :overdue(overdue) => balance == 0 and overdue.invoice.from_balance == 0
+    else => balance == 0
   }
 }
 

@@ -43,8 +43,15 @@ pub spec data Books {
   paid: Line? = none,
   // The invoice that's neither paid nor void, and the day that it was issued.
   unpaid: (Invoice, Date)? = none,
-  // What the card has paid for the latest billing period.
+  // What the card and the balance have paid for the latest billing period, less what has gone back
+  // to the balance. A period that replaces another starts with the old one's credit.
   period_cents: Int = 0,
+  // All that the card has ever paid.
+  card_cents: Int = 0,
+  // The charges less the credits on every paid invoice.
+  sold_cents: Int = 0,
+  // Where the latest listed change left the balance.
+  balance: Int = 0,
   // The day of the month on which the latest subscription was first billed.
   billing_day: Int = 0,
   // The plan that the customer last asked for, unless its invoice was declined.
@@ -67,6 +74,7 @@ pub spec fn books(history: [Event]) -> Books {
 pub spec fn Books.after(self, event: Event) -> Books {
   var next = self
   if event.access is some(change) { next.watching = change.to }
+  if event.balance is some(change) { next.balance = change.to }
 
   if event.billing.issued is some(invoice) {
     next.unpaid = (invoice, event.date)
@@ -79,8 +87,11 @@ pub spec fn Books.after(self, event: Event) -> Books {
   }
 
   cents = if event.billing.payment is some(payment) and payment.is_paid { payment.cents } else { 0 }
-  next.period_cents += cents
+  next.card_cents += cents
   if next.unpaid is some((invoice, _)) and cents == invoice.total {
+    if @changes_length(event) { next.period_cents = credit_on(invoice) }
+    next.period_cents += cents + invoice.from_balance - invoice.to_balance
+    next.sold_cents += invoice.charge.cents - credit_on(invoice)
     next.paid = invoice.charge
     next.unpaid = none
   }
@@ -107,6 +118,12 @@ pub spec fn Books.after(self, event: Event) -> Books {
   next
 }
 
+spec fn credit_on(invoice: Invoice) -> Int { invoice.credit?.cents else 0 }
+
+spec fn Books.changes_length(self, event: Event) -> Bool {
+  event.cause is :action(:change_plan(plan)) and @billed_plan?.months != plan.months
+}
+
 // Nobody is billed for today or a later day while they can't watch, or are on trial. Anyone else is
 // billed for today, unless an earlier invoice is still unpaid.
 pub spec fn bills_what_is_watched(history: [Event], today: Date) -> Bool {
@@ -120,18 +137,44 @@ pub spec fn bills_what_is_watched(history: [Event], today: Date) -> Bool {
 }
 
 // A credit is for the days of the latest paid charge that are still to come, and is no more than
-// their exact share of that charge. Nor is it more than the card has paid for that period, or than
-// the charge beside it.
+// their exact share of that charge. Nor is it more than has been paid for that period.
 pub spec fn is_credit_covered(before: Books, event: Event) -> Bool {
   invoice = event.billing.issued else return true
-  credit = invoice.credit else return invoice.total == invoice.charge.cents
+  credit = invoice.credit else return true
   paid = before.paid else return false
   credit.plan == paid.plan
     and credit.days == Period { from: event.date, until: paid.days.until }
     and count_in(paid.days, event.date) == 1
     and credit.cents * day_count(paid.days) <= paid.cents * day_count(credit.days)
     and credit.cents <= before.period_cents
-    and invoice.total == invoice.charge.cents - credit.cents
+}
+
+// Every cent that the card has paid is on a paid invoice, in the balance, or held by an overdue
+// invoice.
+pub spec fn Books.has_every_cent(self) -> Bool {
+  @card_cents == @sold_cents + @balance + (@unpaid_invoice()?.from_balance else 0) and @balance >= 0
+}
+
+// Leftover credit goes to the balance. Any other invoice takes all that it needs from the balance,
+// or all that's there, and its total is the rest.
+pub spec fn has_right_total(before: Books, event: Event) -> Bool {
+  invoice = event.billing.issued else return true
+  needed = max(invoice.charge.cents - credit_on(invoice), 0)
+  invoice.to_balance == max(credit_on(invoice) - invoice.charge.cents, 0)
+    and invoice.from_balance == min(needed, before.balance)
+    and invoice.total == needed - invoice.from_balance
+}
+
+// The event has nothing to do with a balance, so no credit is more than the charge beside it.
+pub spec fn has_no_balance(event: Event) -> Bool {
+  event.balance is none
+    and if event.billing.issued is some(invoice) {
+      invoice.from_balance == 0
+        and invoice.to_balance == 0
+        and invoice.total == invoice.charge.cents - credit_on(invoice)
+    } else {
+      true
+    }
 }
 
 // Every invoice runs up to the billing day, and a renewal also begins on it.
@@ -159,15 +202,20 @@ pub spec fn follows_on(before: Books, event: Event) -> Bool {
   days = invoice.charge.days
   months = months_between(days.from, days.until)
   is_whole = months == plan.months and invoice.charge.cents == plan.cents
+
+  // The period began last month if this month's billing date is still to come.
+  is_rest_of_new_period = days.from == event.date
+    and months
+      == plan.months - if is_before_billing_day(event.date, before.billing_day) { 1 } else { 0 }
+
   invoice.charge.plan == plan.name and match event.cause {
     :action(:sign_up(_)) | :timer(:trial_end) => is_whole and days.from == event.date
     :timer(:period_end) => is_whole and before.paid is some(paid) and days.from == paid.days.until
     :timer(:pause_end) => is_whole and before.is_end_of_pause(days.from)
+    :action(:change_plan(_)) if before.changes_length(event) =>
+      is_rest_of_new_period and invoice.credit is not none
     :action(:change_plan(_)) => invoice.credit?.days == days
-    // The period began last month if this month's billing date is still to come.
-    :action(:resume) => days.from == event.date
-      and months
-        == plan.months - if is_before_billing_day(event.date, before.billing_day) { 1 } else { 0 }
+    :action(:resume) => is_rest_of_new_period
     else => false
   }
 }

@@ -10,10 +10,11 @@ pub spec fn has_right_cause(before: Books, event: Event, policy: Policy) -> Bool
   }
 
   could_happen
-    and (event.billing.issued is not none) == calls_for_invoice(before, event)
+    and (event.billing.issued is not none) == calls_for_invoice(before, event, policy)
     and has_right_payment(before, event)
     and event.billing.voided == invoice_to_void(before, event, policy.grace_days)
     and has_right_access(before, event)
+    and has_right_balance(before, event)
 }
 
 // Whether `events` are an action, as it was asked for, and then only timers.
@@ -98,9 +99,10 @@ pub spec fn Books.must_accept(self, action: Action) -> Bool {
   }
 }
 
-spec fn calls_for_invoice(before: Books, event: Event) -> Bool {
+spec fn calls_for_invoice(before: Books, event: Event, policy: Policy) -> Bool {
   match event.cause {
     :action(:sign_up(plan)) => plan.trial_days == 0 or before.has_subscribed()
+    :action(:change_plan(_)) if policy.switch_at_once => before.stage() is :paid
     :action(:change_plan(plan)) => before.stage() is :paid
       and before.billed_plan is some(current)
       and plan.months == current.months
@@ -159,5 +161,18 @@ spec fn has_right_access(before: Books, event: Event) -> Bool {
   match event.access {
     some(change) => change.from == before.watching and change.to == to and to != before.watching
     none => to == before.watching
+  }
+}
+
+// The balance moves only by what an invoice takes or adds, or gives back when it's void. A change
+// is listed just if those come to something.
+spec fn has_right_balance(before: Books, event: Event) -> Bool {
+  var moved = 0
+  if event.billing.issued is some(invoice) { moved += invoice.to_balance - invoice.from_balance }
+  if event.billing.voided is some(invoice) { moved += invoice.from_balance }
+  match event.balance {
+    some(change) =>
+      change.from == before.balance and change.to == change.from + moved and moved != 0
+    none => moved == 0
   }
 }

@@ -66,7 +66,9 @@ fn expect_credits_are_covered(history: [Event]) {
     }
 
     if owed is some(invoice) and settles(event, invoice) {
-      period_cents = money_for(invoice) + if invoice.credit is none { 0 } else { period_cents }
+      // A new period starts with just what's credited to it from the one that it replaces.
+      if invoice.credit?.days != invoice.charge.days { period_cents = invoice.credit?.cents else 0 }
+      period_cents += money_for(invoice)
       standing = invoice.charge
       owed = none
     }

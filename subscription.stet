@@ -145,6 +145,11 @@ fn takes_effect_at_once(from: Plan, to: Plan, facts: Facts) -> Bool {
 // Credits the old plan's unused days, and charges the new plan from today. A plan of another length
 // gets a new period, as in an early resume.
 fn switch_plan(paid: Paid, plan: Plan, facts: Facts) -> Step {
+  claim result.billing.issued is some(invoice)
+    and if is_upgrade(paid.term.plan, plan) {
+      invoice.to_balance == 0 and invoice.credit?.days == invoice.charge.days
+    }
+
   term = if plan.months == paid.term.plan.months {
     Term { ..paid.term, plan }
   } else {
