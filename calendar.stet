@@ -92,6 +92,8 @@ proof fn rounds_down_twice(price: Int, whole: Int, part: Int, left: Int) {
   paid = price * part / whole
   credit = paid * left / part
   prove paid * whole <= price * part
+
+  // The credit is rounded down, just as what was paid is.
   prove credit * part <= paid * left
 
   // Multiplying those two cancels `paid` and `part`.
