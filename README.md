@@ -2,8 +2,8 @@
 
 Ages a made-up population of subscribers through trials, plan changes, failed cards and
 cancellations. A Go test supplies plans, habits and a seed, and gets back the invoices, payments and
-changes in viewing access that a real billing system should match, each with the event that caused
-it. The library is written in Stet, and Go calls it through cgo.
+changes in viewing access and balance that a real billing system should match, each with the event
+that caused it. The library is written in Stet, and Go calls it through cgo.
 
 ## Build it and try it
 You need Go 1.25 and a C compiler.
@@ -13,6 +13,8 @@ You need Go 1.25 and a C compiler.
     go test ./...
     go run ./example                          # checks a small billing system for two years
     go run ./example -bug forgets-leap-day    # finds a mistake that hides for a year
+    go run ./example -switch-at-once          # checks it with plans that switch at once
+    go run ./example -bug void-keeps-balance  # finds a mistake in a balance, with that setting on
 
 To use it from your own module, run this there, with the path to this project's go/ folder:
 
@@ -64,6 +66,7 @@ A year of 100,000 very restless customers (4 million events) takes about 13 seco
 report. Smaller steps give the same history in far less memory.
 
 ## The billing rules
+These are the rules unless `Config.SwitchAtOnce` is set. The next section says what that changes.
 - **Periods** are billed in advance, from the billing day up to that day in a later month, or the
   last day of a month that's too short. The billing day is the one on which billing began, and it
   stays through plan changes, pauses and late payments.
@@ -80,16 +83,46 @@ report. Smaller steps give the same history in far less memory.
   and the subscription ends. The first invoice after a trial or a full pause counts as a renewal.
 - **If a sign-up, an upgrade or an early resume is declined,** its invoice is void and nothing changes.
 
+## Switching at once
+With `SwitchAtOnce: true`, every change of plan in paid time takes effect that day, whether scripted
+or by habit. Its invoice credits all the old plan's unused days and charges the new plan from today,
+with an upgrade's arithmetic.
+- **The period** stays if the plans have the same length. If not, it's replaced by one of the new
+  plan's length, from the latest monthly billing date, as for an early resume. The billing day never
+  moves, and a waiting pause or cancellation takes effect when the new paid time ends.
+- **Choosing the present plan** is refused, and so is any change by an overdue customer. Changes
+  during a trial or a pause are free.
+- **Each customer has a balance,** which starts at zero. When a credit is larger than its charge, the
+  difference goes there (`Invoice.ToBalance`). It outlasts pauses, cancellations and lapses, and is
+  never paid out.
+- **Every other invoice** takes all that it needs from the balance, or all that's there, when it's
+  issued (`Invoice.FromBalance`). Its `Total` is what's left for the card, and retries ask for that.
+  A total of zero is paid without the card. What the balance paid can be credited like any payment.
+- **A void invoice** gives back what it took, so a declined switch changes nothing.
+- **`Report.BalanceChanges`** lists each event that changed a balance, with the amounts before and
+  after.
+
 [NOTES.md](NOTES.md) has the finer points.
 
 ## What's proved, and what's tested
 These are proved of each customer's events as they leave the clock, for any plans, grace period,
-habits, seed and actions. account.stet states them in the terms of audit.stet, and testclock.stet
-claims that the clock returns each account's events, all of them, once each and in order.
+habits, seed and actions, with `SwitchAtOnce` on or off. account.stet states them in the terms of
+audit.stet, and testclock.stet claims that the clock returns each account's events, all of them, once
+each and in order.
 - No day stands billed twice, once credits and void invoices are taken off.
 - A credit is only for paid days from today on, and is at most their exact share of the latest paid
-  charge. It's also at most what the card has paid for that billing period, and no total is negative.
-  This limits each credit, and not their sum: a period's credits can add up to more than was paid.
+  charge. It's also at most what the card and the balance have paid for that billing period, counting
+  what was credited to it from a period that it replaced. This limits each credit, and not their sum:
+  a period's credits can add up to more than was paid.
+- No cent appears or vanishes. After every event, what the card has paid equals the charges less the
+  credits on paid invoices, plus the balance, plus what an overdue invoice has taken from it. No
+  balance or total is negative.
+- Leftover credit goes to the balance, and any other invoice takes all that it can use from there
+  before the card is tried. A void gives that back, and nothing else moves a balance. With the setting
+  off, every balance stays zero.
+- In paid time, an upgrade is billed that day, and with the setting on so is any change of plan. Its
+  invoice credits all the unused days. The period keeps its end if the plans have the same length, and
+  otherwise ends the new plan's months after the latest monthly billing date.
 - Every invoice runs up to the billing day, or the end of a shorter month, and every renewal begins
   there too.
 - Every invoice is for the plan that the customer chose, and one for a sign-up or a renewal has that
@@ -104,25 +137,27 @@ claims that the clock returns each account's events, all of them, once each and 
   past any trial and with nothing overdue, has today billed once.
 - Every event has the right cause. Apart from the end of a period that waits for a debt, a timer runs
   on the very day that it's due, and none is missed. An event has just the invoice, the try of the
-  card, the void and the change in access that its cause calls for.
+  card, the void and the changes in access and balance that its cause calls for.
 - A scripted sign-up, change of plan, pause, cancellation or resume is never refused if the rules
   allow it and it would change something, and a new card is never refused. An action that's accepted
   comes back as the first event of its call.
 
 The proofs are about calls that return, and stop where the events are copied to Go. Arguments'
 ranges are checked on each call. The rest is only tested:
-- **Billing:** whether a card pays, invoice numbers, and the exact amounts for an upgrade or an early
-  resume. These have examples, and are compared with the example's billing system over thousands of
-  customer years. Which other changes to a card are accepted, and that an action that would change
-  nothing is refused, have examples alone.
+- **Billing:** whether a card pays, invoice numbers, and the exact charge and credit for a change of
+  plan or an early resume. These have examples, and are compared with the example's billing system
+  over thousands of customer years, with the setting on and off. Which other changes to a card are
+  accepted, that an action that would change nothing is refused, and that the largest price fits in a
+  balance have examples alone.
 - **Seeds and habits:** that a seed gives the same history however the clock is stepped, that
   customers differ and don't affect one another, and how waits, plans, pauses and card lives are
-  spread. The choices that a few seeds give are pinned, in Stet and in Go.
+  spread. The choices that a few seeds give are pinned, in Stet and in Go, and so is what two of them
+  are billed with the setting off.
 - **The Go package:** that it passes arguments and events on unchanged, and that goroutines can share
   a clock.
 
-auditor.tests also checks days billed, credits, billing dates and access on generated histories, in
-its own terms, in case a claim is wrong.
+auditor.tests also checks days billed, credits, balances, billing dates and access on generated
+histories, in its own terms, in case a claim is wrong.
 
 ## Where things are
 | File | What it has |
@@ -134,5 +169,6 @@ its own terms, in case a claim is wrong.
 | audit.stet, audit_causes.stet | The proved rules' terms |
 | account_proofs.stet, testclock_proofs.stet | The facts that carry their proofs |
 | auditor.tests | A second check of the rules, for tests |
+| switching.tests | Cases for switching at once |
 | go/ | The Go package, and in example/ a small caller |
 | test/hosts.sh | Builds the library and runs the Go tests |
