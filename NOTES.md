@@ -31,7 +31,7 @@ None.
 - With "switch at once", a yearly customer who moves to a monthly plan and back has a new year, from
   the latest monthly billing date. One who has canceled and moves to a longer plan pays for it, and
   watches until it ends.
-- An invoice that's void at once still gives the cents that it took from the balance, though its event
+- An invoice that's void at once still shows the cents that it took from the balance, though its event
   lists no change of balance.
 - A day isn't billed twice if its first invoice was void, or credited. A customer who lapses and
   comes back in the same month is billed for days that the void invoice also named. A change of plan
