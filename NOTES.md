@@ -1,7 +1,10 @@
 # Notes
 
 ## Open questions
-None.
+1. What should happen when a returning customer gives a start date before the end of the time that
+   they last paid for? Say that they paid up to April 5, and on April 10 sign up from April 3. Charging
+   the whole period would bill April 3 and 4 twice, against rule 1, so for now the sign-up is refused,
+   and is accepted from April 5 on. It could instead credit those days, or begin on April 5.
 
 ## Rules that must always hold
 1. No day of service is billed twice.
@@ -10,7 +13,8 @@ None.
    that replaces another has also been paid the part of the old one's credit that met its charge.
 3. A subscription begun on the thirty-first returns to that date after a shorter month. Each period
    is as long as its plan says, and follows the last with no gap, except for a pause. A switch to a
-   plan of another length replaces the period, and the billing day doesn't move.
+   plan of another length replaces the period, and the billing day doesn't move. A subscription with
+   a start date renews on the same dates as one bought on that date, with no trial.
 4. Access ends only when paid time, any trial and any grace period have run out, and it does end
    then.
 5. Every invoice and every change in access or balance comes with the event that caused it.
@@ -22,6 +26,11 @@ None.
 ## Other rules
 - Billing begins when a trial ends, so that's the billing day. A 14-day trial from January 17 bills on
   the 31st, and one from January 31 bills on the 14th.
+- A start date may reach back over days of a trial, a pause or a void invoice, and over days that were
+  credited, since none of those stands billed. It may not reach back over any that do, even on a free
+  plan. That's refused before the card is tried, so a bad card leaves no void invoice.
+- The days from a start date up to the sign-up are charged, though they couldn't be watched. A later
+  change of plan counts them among the days that were paid for, and never credits them.
 - A credit is a share of the cents paid, and not of the plan's price. A customer who was charged 666
   for the last 20 days of a 1,000-cent April, and changes plan with 15 left, is credited 499. So a
   switch between two plans of one price can cost a cent.
