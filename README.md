@@ -169,6 +169,7 @@ histories, in its own terms, in case a claim is wrong.
 | audit.stet, audit_causes.stet | The proved rules' terms |
 | account_proofs.stet, testclock_proofs.stet | The facts that carry their proofs |
 | auditor.tests | A second check of the rules, for tests |
+| story.tests | A clock with one customer, for scripted cases |
 | switching.tests | Cases for switching at once |
 | go/ | The Go package, and in example/ a small caller |
 | test/hosts.sh | Builds the library and runs the Go tests |

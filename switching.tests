@@ -1,12 +1,9 @@
 // Cases for a clock that switches plans at once. The auditor checks each history as it grows.
 
-import time { Date }
-import ./auditor { expect_rules_hold }
-import ./events { Action, Event }
 import ./habits { Habits }
-import ./helpers { basic, date, describe, week_of_grace, with_trial }
+import ./helpers { basic, week_of_grace, with_trial }
+import ./story { Story }
 import ./terms { Plan, Policy }
-import ./testclock { TestClock }
 
 const premium = Plan { name: "premium", cents: 2000 }
 const annual = Plan { name: "annual", cents: 9000, months: 12 }
@@ -14,33 +11,10 @@ const deluxe = Plan { name: "deluxe", cents: 24_000, months: 12 }
 
 const at_once = Policy { ..week_of_grace, switch_at_once: true }
 
-// A clock with one customer.
-type Story { clock: TestClock, policy: Policy, today: Date, history: List<Event> = [] }
-
 fn signed_up(day: Str, plan: Plan, policy: Policy = at_once, habits: Habits = Habits {}) -> Story {
-  var story = Story { clock: TestClock(date(day), policy, 0), policy, today: date(day) }
-  _ = story.clock.add_customers(1, habits)
+  var story = Story(day, policy, habits)
   _ = story.does(:sign_up(plan))
   story
-}
-
-// Each of these returns a line for each event.
-fn Story.does(edit self, action: Action) -> List<Text> { @record(@clock.act(0, action)) }
-
-fn Story.waits_until(edit self, day: Str) -> List<Text> {
-  @today = date(day)
-  @record(@clock.advance_to(date(day)))
-}
-
-fn Story.does_on(edit self, day: Str, action: Action) -> List<Text> {
-  _ = @waits_until(day)
-  @does(action)
-}
-
-fn Story.record(edit self, events: [Event]) -> List<Text> {
-  @history.extend(events)
-  expect_rules_hold(@history, @policy, @today)
-  events.map(describe)
 }
 
 // It's 2027-04-16, the balance is 500, and basic renews on 2027-05-01.

@@ -1,0 +1,36 @@
+// A clock with one customer, for scripted cases. The auditor checks the history as it grows.
+
+import time { Date }
+import ./auditor { expect_rules_hold }
+import ./events { Action, Event }
+import ./habits { Habits }
+import ./helpers { date, describe }
+import ./terms { Policy }
+import ./testclock { TestClock }
+
+pub type Story { clock: TestClock, policy: Policy, today: Date, history: List<Event> = [] }
+
+pub fn Story.new(day: Str, policy: Policy, habits: Habits = Habits {}) -> Story {
+  var story = Story { clock: TestClock(date(day), policy, 0), policy, today: date(day) }
+  _ = story.clock.add_customers(1, habits)
+  story
+}
+
+// Each of these returns a line for each event.
+pub fn Story.does(edit self, action: Action) -> List<Text> { @record(@clock.act(0, action)) }
+
+pub fn Story.waits_until(edit self, day: Str) -> List<Text> {
+  @today = date(day)
+  @record(@clock.advance_to(date(day)))
+}
+
+pub fn Story.does_on(edit self, day: Str, action: Action) -> List<Text> {
+  _ = @waits_until(day)
+  @does(action)
+}
+
+fn Story.record(edit self, events: [Event]) -> List<Text> {
+  @history.extend(events)
+  expect_rules_hold(@history, @policy, @today)
+  events.map(describe)
+}
