@@ -8,7 +8,7 @@ fn opened(day: Str, policy: Policy = week_of_grace) -> Account {
 
 fn signed_up(day: Str, plan: Plan, policy: Policy = week_of_grace) -> Account {
   var account = opened(day, policy)
-  _ = account.does(:sign_up(plan))
+  _ = account.does(:sign_up(plan, none))
   account
 }
 
@@ -43,7 +43,7 @@ fn Account.waits_until(edit self, day: Str) -> List<Text> {
 
 test "a subscription begun on the thirty-first returns to it after a shorter month" {
   var account = opened("2027-01-31")
-  expect account.does(:sign_up(basic))
+  expect account.does(:sign_up(basic, none))
     == ["2027-01-31 sign_up, #1 basic 2027-01-31..2027-02-28 1000, paid 1000, watch basic"]
   expect account.waits_until("2027-04-30") == [
     "2027-02-28 period_end, #2 basic 2027-02-28..2027-03-31 1000, paid 1000",
@@ -60,7 +60,7 @@ test "a yearly plan begun on a leap day returns to it" {
 
 test "billing begins when a trial ends" {
   var account = opened("2027-01-17")
-  expect account.does(:sign_up(with_trial)) == ["2027-01-17 sign_up, watch taster"]
+  expect account.does(:sign_up(with_trial, none)) == ["2027-01-17 sign_up, watch taster"]
   expect account.waits_until("2027-02-28") == [
     "2027-01-31 trial_end, #1 taster 2027-01-31..2027-02-28 1200, paid 1200",
     "2027-02-28 period_end, #2 taster 2027-02-28..2027-03-31 1200, paid 1200",
@@ -71,7 +71,7 @@ test "a canceled trial runs to its end, and there's no second one" {
   var account = signed_up("2027-01-01", with_trial)
   expect account.does(:cancel) == ["2027-01-01 cancel"]
   expect account.waits_until("2027-03-01") == ["2027-01-15 trial_end, watch nothing"]
-  expect account.does(:sign_up(with_trial))
+  expect account.does(:sign_up(with_trial, none))
     == ["2027-03-01 sign_up, #1 taster 2027-03-01..2027-04-01 1200, paid 1200, watch taster"]
 }
 
@@ -92,8 +92,8 @@ test "a cancellation can be taken back" {
 test "an action that makes no sense is refused" {
   var account = opened("2027-01-01")
   expect account.does(each(Action.cancel, :resume)) fails :not_subscribed
-  _ = account.does(:sign_up(each(basic, with_trial)))
-  expect account.does(:sign_up(basic)) fails :already_subscribed
+  _ = account.does(:sign_up(each(basic, with_trial), none))
+  expect account.does(:sign_up(basic, none)) fails :already_subscribed
   expect account.does(:resume) fails :nothing_to_change
   _ = account.does(:cancel)
   expect account.does(:cancel) fails :nothing_to_change
@@ -155,7 +155,7 @@ test "periods that began during a long grace period are billed once the debt is 
 test "a sign-up that's declined gives no access" {
   var account = opened("2027-01-01")
   _ = account.does(:card(:expire))
-  expect account.does(:sign_up(basic))
+  expect account.does(:sign_up(basic, none))
     == ["2027-01-01 sign_up, #1 basic 2027-01-01..2027-02-01 1000, declined 1000, void #1"]
   expect account.does(:card(each(CardChange.top_up, :expire))) fails :nothing_to_change
 }

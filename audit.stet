@@ -79,10 +79,10 @@ pub spec fn Books.after(self, event: Event) -> Books {
   if event.billing.issued is some(invoice) {
     next.unpaid = (invoice, event.date)
     if invoice.credit is none { next.period_cents = 0 }
-    if event.cause is :action(:sign_up(_)) | :timer(:trial_end) {
+    if event.cause is :action(:sign_up(_, _)) | :timer(:trial_end) {
       next.billing_day = event.date.day
     }
-  } else if event.cause is :action(:sign_up(plan)) {
+  } else if event.cause is :action(:sign_up(plan, _)) {
     next.trial = (event.date, plan.trial_days)
   }
 
@@ -100,7 +100,7 @@ pub spec fn Books.after(self, event: Event) -> Books {
   if is_void { next.unpaid = none }
 
   match event.cause {
-    :action(:sign_up(plan)) => {
+    :action(:sign_up(plan, _)) => {
       next.chosen = plan
       next.request = :renew
     }
@@ -192,7 +192,7 @@ pub spec fn follows_on(before: Books, event: Event) -> Bool {
   invoice = event.billing.issued
     else return event.cause is not :timer(:period_end) or before.request is not :renew
 
-  asked_for = if event.cause is :action(:sign_up(plan) | :change_plan(plan)) {
+  asked_for = if event.cause is :action(:sign_up(plan, _) | :change_plan(plan)) {
     some(plan)
   } else {
     before.chosen
@@ -209,7 +209,7 @@ pub spec fn follows_on(before: Books, event: Event) -> Bool {
       == plan.months - if is_before_billing_day(event.date, before.billing_day) { 1 } else { 0 }
 
   invoice.charge.plan == plan.name and match event.cause {
-    :action(:sign_up(_)) | :timer(:trial_end) => is_whole and days.from == event.date
+    :action(:sign_up(_, _)) | :timer(:trial_end) => is_whole and days.from == event.date
     :timer(:period_end) => is_whole and before.paid is some(paid) and days.from == paid.days.until
     :timer(:pause_end) => is_whole and before.is_end_of_pause(days.from)
     :action(:change_plan(_)) if before.changes_length(event) =>

@@ -78,7 +78,7 @@ pub spec fn days_since(first: Date, day: Date) -> Int {
 
 spec fn Books.allows(self, action: Action) -> Bool {
   match action {
-    :sign_up(_) => @stage() is :unsubscribed
+    :sign_up(_, _) => @stage() is :unsubscribed
     :change_plan(_) => @stage() is :trial | :paid | :paused
     :pause(_) => @stage() is :paid
     :cancel | :resume => @stage() is not :unsubscribed
@@ -90,7 +90,7 @@ spec fn Books.allows(self, action: Action) -> Bool {
 // don't follow the card, so of its changes this only covers a new one.
 pub spec fn Books.must_accept(self, action: Action) -> Bool {
   @allows(action) and match action {
-    :sign_up(_) => true
+    :sign_up(_, _) => true
     :change_plan(plan) => @chosen != plan
     :pause(months) => @request != :pause(months)
     :cancel => @request is not :leave
@@ -101,7 +101,7 @@ pub spec fn Books.must_accept(self, action: Action) -> Bool {
 
 spec fn calls_for_invoice(before: Books, event: Event, policy: Policy) -> Bool {
   match event.cause {
-    :action(:sign_up(plan)) => plan.trial_days == 0 or before.has_subscribed()
+    :action(:sign_up(plan, _)) => plan.trial_days == 0 or before.has_subscribed()
     :action(:change_plan(_)) if policy.switch_at_once => before.stage() is :paid
     :action(:change_plan(plan)) => before.stage() is :paid
       and before.billed_plan is some(current)
@@ -152,7 +152,7 @@ spec fn has_right_access(before: Books, event: Event) -> Bool {
   is_void = event.billing.voided is not none
   to: Text? = match event.cause {
     _ if event.billing.issued is some(invoice) and not is_void => invoice.charge.plan
-    :action(:sign_up(plan)) if not is_void => plan.name
+    :action(:sign_up(plan, _)) if not is_void => plan.name
     :action(:change_plan(plan)) if before.stage() is :trial => plan.name
     :action(_) | :timer(:retry) => before.watching
     :timer(_) => none

@@ -119,16 +119,24 @@ fn expect_periods_follow_on(history: [Event]) {
   for event in history {
     is_void = event.billing.voided is not none
     match event.cause {
-      :action(:sign_up(plan)) => chosen = plan
+      :action(:sign_up(plan, _)) => chosen = plan
       :action(:change_plan(plan)) if not is_void => chosen = plan
       :action(:pause(months)) => pause = months
       :action(:cancel | :resume) if not is_void => pause = 0
       else => {}
     }
 
+    // An action is billed from its own day, unless it's a sign-up that gives another.
+    var acts_from = event.date
+    if event.cause is :action(:sign_up(_, some(given))) {
+      expect event.billing.issued is some(first_invoice)
+        and first_invoice.charge.days.from <= event.date < first_invoice.charge.days.until
+      acts_from = given
+    }
+
     invoice = event.billing.issued else continue
-    if event.cause is :action(:sign_up(_)) | :timer(:trial_end) {
-      began = event.date
+    if event.cause is :action(:sign_up(_, _)) | :timer(:trial_end) {
+      began = acts_from
       months_done = 0
       pause = 0
     }
@@ -147,7 +155,7 @@ fn expect_periods_follow_on(history: [Event]) {
       else => {}
     }
 
-    from = if event.cause is :action(_) { event.date } else { months_after(first, start) }
+    from = if event.cause is :action(_) { acts_from } else { months_after(first, start) }
     expect invoice.charge.days == Period { from, until: months_after(first, start + length) }
     if not is_void {
       months_done = start + length
@@ -183,7 +191,7 @@ fn expect_access_is_rightful(history: [Event], policy: Policy, today: Date) {
       if event.billing.issued is some(invoice) {
         owed = invoice
         if event.cause is :timer(_) { rights.grace = Right { from: day, days: policy.grace_days } }
-      } else if event.cause is :action(:sign_up(plan)) {
+      } else if event.cause is :action(:sign_up(plan, _)) {
         rights.earned.push(Right { from: day, days: plan.trial_days })
       }
 

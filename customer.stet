@@ -45,7 +45,7 @@ pub fn Customer.act(edit self, action: Action, edit log: List<Event>) {
   @account.act(action, edit log)
 
   match action {
-    :sign_up(_) if @card_valid_through is none and @account.card is not :expired => @date_card()
+    :sign_up(_, _) if @card_valid_through is none and @account.card is not :expired => @date_card()
     :card(:replace) => @date_card()
     :card(:expire) => @card_valid_through = none
     else => {}
@@ -101,8 +101,8 @@ fn Habit.wait(self, habits: Habits) -> Wait? {
 // Returns the action that a habit leads to, or none if the habit doesn't apply today.
 fn Customer.choose(edit self, habit: Habit) -> Action? {
   match habit {
-    :sign_up if not @account.has_subscribed => :sign_up(try @rng.choice(@habits.plans))
-    :come_back if @account.has_subscribed => :sign_up(try @rng.choice(@habits.plans))
+    :sign_up if not @account.has_subscribed => :sign_up(try @rng.choice(@habits.plans), none)
+    :come_back if @account.has_subscribed => :sign_up(try @rng.choice(@habits.plans), none)
     :upgrade | :downgrade => :change_plan(try @choose_other_plan(wants_upgrade: habit is :upgrade))
     :pause if @account.subscription is :paid(paid) and paid.ending is :renew =>
       :pause(@rng.between(1, @habits.longest_pause))

@@ -6,7 +6,8 @@ import ./terms { Plan }
 
 // What a customer does, or what happens to their card. A test passes these on to the real system.
 pub type Action =
-  | sign_up(Plan)
+  // With a start date, the first period begins on that day, and there's no trial.
+  | sign_up(Plan, start: Date?)
   | change_plan(Plan)
   | pause(Months)
   | cancel
@@ -77,6 +78,8 @@ pub data Event {
 // Why an action makes no sense for a customer just now.
 pub table Refusal    | message: Str {
   already_subscribed | "the customer already has a subscription"
+  start_in_future    | "the start date is after today"
+  start_too_early    | "the first period from that start date is already over"
   not_subscribed     | "the customer has no subscription"
   payment_overdue    | "the customer has an unpaid invoice"
   in_trial           | "a trial can't be paused"

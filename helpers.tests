@@ -15,7 +15,8 @@ pub fn date(text: Str) -> Date { Date.parse(text) else panic("{text} isn't a dat
 // Writes an event and all that it caused on one line.
 pub fn describe(event: Event) -> Text {
   cause = match event.cause {
-    :action(:sign_up(_)) => "sign_up"
+    :action(:sign_up(_, none)) => "sign_up"
+    :action(:sign_up(_, some(start))) => "sign_up from {start}"
     :action(:change_plan(_)) => "change_plan"
     :action(:card(change)) => "{change}"
     :action(action) => "{action}"

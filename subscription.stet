@@ -100,7 +100,7 @@ pub fn Subscription.after_timer(self, timer: Timer, facts: Facts) -> Step {
 // that the action makes to the card.
 pub fn Subscription.after_action(self, action: Action, facts: Facts) -> Step {
   match action {
-    :sign_up(plan) => @sign_up(plan, facts)
+    :sign_up(plan, start) => @sign_up(plan, start, facts)
     :change_plan(plan) => @change_plan(plan, facts)
     :pause(months) => Step { next: @pause(months) }
     :cancel => Step { next: @cancel() }
@@ -111,14 +111,17 @@ pub fn Subscription.after_action(self, action: Action, facts: Facts) -> Step {
   }
 }
 
-fn Subscription.sign_up(self, plan: Plan, facts: Facts) -> Step {
+fn Subscription.sign_up(self, plan: Plan, start: Date?, facts: Facts) -> Step {
   if self is not :unsubscribed { fail Refusal.already_subscribed }
-  if facts.is_first_subscription and plan.trial_days > 0 {
+  if start is none and facts.is_first_subscription and plan.trial_days > 0 {
     return Step { next: :trial(Trial { plan, started: facts.today, days: plan.trial_days }) }
   }
 
-  term = term_around(facts.today, plan, facts.today.day)
-  pay_now(invoice_for(term, facts.today, facts), term, facts, if_declined: self)
+  first_day = start else facts.today
+  if first_day > facts.today { fail Refusal.start_in_future }
+  term = term_around(first_day, plan, first_day.day)
+  if not term.period.has(facts.today) { fail Refusal.start_too_early }
+  pay_now(invoice_for(term, first_day, facts), term, facts, if_declined: self)
 }
 
 fn Subscription.change_plan(self, plan: Plan, facts: Facts) -> Step {

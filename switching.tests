@@ -13,7 +13,7 @@ const at_once = Policy { ..week_of_grace, switch_at_once: true }
 
 fn signed_up(day: Str, plan: Plan, policy: Policy = at_once, habits: Habits = Habits {}) -> Story {
   var story = Story(day, policy, habits)
-  _ = story.does(:sign_up(plan))
+  _ = story.does(:sign_up(plan, none))
   story
 }
 
@@ -102,7 +102,7 @@ test "a lapse gives back what its invoice took, and the next sign-up takes it" {
     "2027-07-07 grace_end, void #6, balance 0 to 709, watch nothing",
   ]
   expect story.does(:card(:replace)) == ["2027-08-05 replace"]
-  expect story.does(:sign_up(basic)) == [
+  expect story.does(:sign_up(basic, none)) == [
     "2027-08-05 sign_up, #7 basic 2027-08-05..2027-09-05 1000, takes 709, paid 291, "
       + "balance 709 to 0, watch basic",
   ]
@@ -134,7 +134,7 @@ test "a waiting cancellation takes effect when the new paid time ends, and pays 
   _ = story.does_on("2027-03-01", :cancel)
   expect story.does_on("2027-03-10", :change_plan(premium)) == [annual_to_premium]
   expect story.waits_until("2028-03-31") == ["2027-03-31 period_end, watch nothing"]
-  expect story.does(:sign_up(basic)) == [
+  expect story.does(:sign_up(basic, none)) == [
     "2028-03-31 sign_up, #3 basic 2028-03-31..2028-04-30 1000, takes 1000, balance 6709 to 5709, "
       + "watch basic",
   ]

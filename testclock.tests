@@ -9,7 +9,7 @@ import ./terms { Plan }
 test "events come by date, and then by customer" {
   var clock = TestClock(date("2027-01-01"), week_of_grace, 0)
   for plan in [basic, with_trial, basic] {
-    _ = clock.act(clock.add_customers(1, Habits {}), :sign_up(plan))
+    _ = clock.act(clock.add_customers(1, Habits {}), :sign_up(plan, none))
   }
 
   happened = clock.advance_to(date("2027-02-01"))
@@ -31,7 +31,7 @@ test "a call that fails says why" {
 test "a switch to the longest period fits on the clock's last day" {
   var clock = TestClock(date("9899-12-31"), Policy { switch_at_once: true }, 0)
   ann = clock.add_customers(1, Habits {})
-  _ = clock.act(ann, :sign_up(basic))
+  _ = clock.act(ann, :sign_up(basic, none))
   century = Plan { name: "century", cents: Int.max_value(), months: 1200 }
   expect describe(clock.act(ann, :change_plan(century))[0]).contains("9899-12-31..9999-12-31")
 }
@@ -39,9 +39,45 @@ test "a switch to the longest period fits on the clock's last day" {
 test "the longest period fits on the clock's last day" {
   var clock = TestClock(date("9899-12-31"), week_of_grace, 0)
   century = Plan { name: "century", cents: Int.max_value(), months: 1200 }
-  expect describe(clock.act(clock.add_customers(1, Habits {}), :sign_up(century))[0])
+  expect describe(clock.act(clock.add_customers(1, Habits {}), :sign_up(century, none))[0])
     .contains("9899-12-31..9999-12-31")
 }
+
+test "a start date can be as long ago as the longest period allows" {
+  var clock = TestClock(date("9899-12-31"), week_of_grace, 0)
+  ann = clock.add_customers(1, Habits {})
+  century = Plan { name: "century", cents: Int.max_value(), months: 1200 }
+  expect clock.act(ann, :sign_up(century, date("9799-12-31"))) fails :refused(:start_too_early)
+  expect describe(clock.act(ann, :sign_up(century, date("9800-01-01")))[0])
+    .contains("9800-01-01..9900-01-01 {century.cents},")
+}
+
+// 2028 is a leap year, and these days include the end of a month of each length.
+type DayOfSpring = Int where 0 <= it <= 125
+
+test "a subscription with a start date renews as one that was bought on that date" (
+  offset: DayOfSpring,
+  days_late: u16,
+) {
+  plan = Plan { ..basic, months: each(1, 3, 12) }
+  start = days_after(date("2027-12-28"), offset)
+  today = days_after(start, Int(days_late) % (35 * plan.months))
+  var punctual = TestClock(start, week_of_grace, 0), late = TestClock(today, week_of_grace, 0)
+  bought = punctual.act(punctual.add_customers(1, Habits {}), :sign_up(plan, none))
+  has_renewed = not punctual.advance_to(today).is_empty()
+
+  ann = late.add_customers(1, Habits {})
+  sign_up = Action.sign_up(Plan { ..plan, trial_days: 14 }, start)
+  if has_renewed {
+    expect late.act(ann, sign_up) fails :refused(:start_too_early)
+    return
+  }
+
+  expect late.act(ann, sign_up) == [Event { ..bought[0], date: today, cause: :action(sign_up) }]
+  expect late.advance_to(date("2032-06-01")) == punctual.advance_to(date("2032-06-01"))
+}
+
+fn days_after(day: Date, days: Int) -> Date { day.plus_days(days) else panic("it's in range") }
 
 const restless = Habits {
   plans: [basic, standard, premium, with_trial, yearly],
@@ -143,7 +179,7 @@ test sum_up_history {
 fn describe_choice(event: Event) -> Text? {
   :action(action) = event.cause else return none
   choice = match action {
-    :sign_up(plan) => "sign_up {plan.name}"
+    :sign_up(plan, _) => "sign_up {plan.name}"
     :change_plan(plan) => "change_plan {plan.name}"
     :card(change) => "{change}"
     else => "{action}"
@@ -245,14 +281,14 @@ test "each habit leads to its own action" {
     (Habits { ..joiner, run_out_of_funds: 1 }, Action.card(:run_out_of_funds)),
   )
   var clock = populated(1, habits)
-  _ = clock.act(0, :sign_up(standard))
+  _ = clock.act(0, :sign_up(standard, none))
   expect clock.advance_to(date("2027-01-20")).map(event => event.cause) == [:action(expected)]
 }
 
 test "only a customer with the habit comes back" {
   habits = Habits { plans: [basic], sign_up: 1, cancel: 1, come_back: each<Int?>(none, 1) }
   var clock = populated(1, habits)
-  sign_ups = clock.run_a_year().count(event => event.cause is :action(:sign_up(_)))
+  sign_ups = clock.run_a_year().count(event => event.cause is :action(:sign_up(_, _)))
   expect sign_ups == if habits.come_back is none { 1 } else { 12 }
 }
 
@@ -319,14 +355,14 @@ test "the rules hold whatever a customer is told to do" (
 ) {
   var clock = TestClock(date("2027-12-31"), policy, 0)
   ann = clock.add_customers(1, Habits {})
-  var history = clock.act(ann, :sign_up(if has_trial { with_trial } else { basic }))
+  var history = clock.act(ann, :sign_up(if has_trial { with_trial } else { basic }, none))
   for move in moves {
     action: Action = match move {
       :wait(days) => {
-        history += clock.advance_to(clock.today.plus_days(days % 50) else panic("it's in range"))
+        history += clock.advance_to(days_after(clock.today, days % 50))
         continue
       }
-      :join(cents, months) => :sign_up(Plan { name: "{cents}", cents, months })
+      :join(cents, months) => :sign_up(Plan { name: "{cents}", cents, months }, none)
       :switch(cents, months) => :change_plan(Plan { name: "{cents}", cents, months })
       :pause(months) => :pause(months)
       :cancel => :cancel

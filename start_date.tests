@@ -1,0 +1,129 @@
+// Cases for a sign-up that gives a start date.
+
+import ./events { Action }
+import ./helpers { basic, date, week_of_grace }
+import ./story { Story }
+import ./terms { Plan, Policy }
+
+const premium = Plan { name: "premium", cents: 2000 }
+const annual = Plan { name: "annual", cents: 9000, months: 12 }
+const starter = Plan { name: "starter", cents: 500, trial_days: 14 }
+
+const at_once = Policy { ..week_of_grace, switch_at_once: true }
+
+fn new_customer(day: Str) -> Story { Story(day, week_of_grace) }
+
+fn sign_up_from(start: Str, plan: Plan) -> Action { :sign_up(plan, date(start)) }
+
+fn dates_of(lines: [Text]) -> List<Str> { lines.map(line => line[..10]) }
+
+test "the first period begins on the start date, even one before the clock's" {
+  var story = new_customer("2027-04-10")
+  expect story.does(sign_up_from("2027-04-03", basic)) == [
+    "2027-04-10 sign_up from 2027-04-03, #1 basic 2027-04-03..2027-05-03 1000, paid 1000, "
+      + "watch basic",
+  ]
+  expect story.waits_until("2027-06-03") == [
+    "2027-05-03 period_end, #2 basic 2027-05-03..2027-06-03 1000, paid 1000",
+    "2027-06-03 period_end, #3 basic 2027-06-03..2027-07-03 1000, paid 1000",
+  ]
+}
+
+test "a start on the thirty-first returns to it after a shorter month" {
+  var story = new_customer("2027-02-05")
+  expect story.does(sign_up_from("2027-01-31", basic))[0]
+    .contains("#1 basic 2027-01-31..2027-02-28 1000, paid 1000,")
+  expect dates_of(story.waits_until("2027-04-30")) == ["2027-02-28", "2027-03-31", "2027-04-30"]
+}
+
+test "a start on the last day of February stays on the twenty-eighth" {
+  var story = new_customer("2027-03-02")
+  _ = story.does(sign_up_from("2027-02-28", basic))
+  expect dates_of(story.waits_until("2027-04-30")) == ["2027-03-28", "2027-04-28"]
+}
+
+test "the first period has to include today" {
+  var story = new_customer("2027-04-10"), other = new_customer("2027-04-10")
+  expect story.does(sign_up_from("2027-04-11", basic)) fails :refused(:start_in_future)
+  expect story.does(sign_up_from("2027-03-10", basic)) fails :refused(:start_too_early)
+  expect story.does(sign_up_from("2027-03-11", basic))[0]
+    .contains("#1 basic 2027-03-11..2027-04-11 1000, paid 1000,")
+  expect story.waits_until("2027-04-11")
+    == ["2027-04-11 period_end, #2 basic 2027-04-11..2027-05-11 1000, paid 1000"]
+  expect other.does(sign_up_from("2027-03-10", annual))[0]
+    .contains("#1 annual 2027-03-10..2028-03-10 9000, paid 9000,")
+}
+
+test "a first period that a short month ends early doesn't include that month's last day" {
+  var story = new_customer("2027-02-28")
+  start = each("2027-01-28", "2027-01-29", "2027-01-31")
+  expect story.does(sign_up_from(start, basic)) fails :refused(:start_too_early)
+}
+
+test "a start date at either end of the calendar is refused, and the trial is kept" {
+  var story = new_customer("2027-04-10")
+  expect story.does(sign_up_from("9999-12-31", starter)) fails :refused(:start_in_future)
+  expect story.does(sign_up_from("0000-01-01", starter)) fails :refused(:start_too_early)
+  expect story.does(:sign_up(starter, none)) == ["2027-04-10 sign_up, watch starter"]
+}
+
+test "a customer who has a subscription is refused for that, whatever the start date" {
+  var story = new_customer("2027-04-10")
+  _ = story.does(:sign_up(each(basic, starter), none))
+  start = each("2027-03-10", "2027-04-10", "2027-04-11")
+  expect story.does(sign_up_from(start, premium)) fails :refused(:already_subscribed)
+}
+
+test "an upgrade is prorated over the whole first period" {
+  var story = new_customer("2027-04-10")
+  _ = story.does(sign_up_from("2027-04-03", basic))
+  expect story.does_on("2027-04-18", :change_plan(premium)) == [
+    "2027-04-18 change_plan, #2 premium 2027-04-18..2027-05-03 1000, "
+      + "credit basic 2027-04-18..2027-05-03 500, paid 500, watch premium",
+  ]
+}
+
+test "even today's date means no trial, then or later" {
+  var story = new_customer("2027-04-10")
+  expect story.does(sign_up_from("2027-04-10", starter)) == [
+    "2027-04-10 sign_up from 2027-04-10, #1 starter 2027-04-10..2027-05-10 500, paid 500, "
+      + "watch starter",
+  ]
+  _ = story.does_on("2027-04-20", :cancel)
+  expect story.does_on("2027-07-01", :sign_up(starter, none))
+    == ["2027-07-01 sign_up, #2 starter 2027-07-01..2027-08-01 500, paid 500, watch starter"]
+}
+
+test "one that's declined is void, and doesn't use up the trial" {
+  var story = new_customer("2027-04-10")
+  _ = story.does(:card(:expire))
+  expect story.does(sign_up_from("2027-04-03", starter)) == [
+    "2027-04-10 sign_up from 2027-04-03, #1 starter 2027-04-03..2027-05-03 500, declined 500, "
+      + "void #1",
+  ]
+  _ = story.does(:card(:replace))
+  expect story.does(:sign_up(starter, none)) == ["2027-04-10 sign_up, watch starter"]
+  expect story.waits_until("2027-04-24")
+    == ["2027-04-24 trial_end, #2 starter 2027-04-24..2027-05-24 500, paid 500"]
+}
+
+// Their balance is 6,709, and their paid time ended today, on 2027-03-31.
+fn left_with_a_balance() -> Story {
+  var story = Story("2027-01-31", at_once)
+  _ = story.does(:sign_up(annual, none))
+  _ = story.does_on("2027-03-01", :cancel)
+  expect story.does_on("2027-03-10", :change_plan(premium))[0].contains("balance 0 to 6709,")
+  expect story.waits_until("2027-03-31") == ["2027-03-31 period_end, watch nothing"]
+  story
+}
+
+test "the balance pays as it does for any sign-up" {
+  var story = left_with_a_balance()
+  expect story.does_on("2027-06-10", sign_up_from("2027-06-05", basic)) == [
+    "2027-06-10 sign_up from 2027-06-05, #3 basic 2027-06-05..2027-07-05 1000, takes 1000, "
+      + "balance 6709 to 5709, watch basic",
+  ]
+  expect story.waits_until("2027-07-05") == [
+    "2027-07-05 period_end, #4 basic 2027-07-05..2027-08-05 1000, takes 1000, balance 5709 to 4709",
+  ]
+}
