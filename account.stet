@@ -24,6 +24,8 @@ pub type Account {
   pub readonly balance: Cents = 0,
   pub readonly policy: Frozen<Policy>,
   invoice_count: Int = 0,
+  // Where the latest paid time ends. It outlasts its subscription.
+  paid_until: Date? = none,
   // Every event that the account has logged.
   pub readonly history: ProofOnly<List<Event>> = proof_only([]),
 }
@@ -130,6 +132,7 @@ fn Account.facts(self) -> Facts {
     switch_at_once: @policy.switch_at_once,
     next_invoice: @invoice_count + 1,
     is_first_subscription: not @has_subscribed,
+    paid_until: @paid_until,
   }
 }
 
@@ -182,6 +185,7 @@ fn Account.apply(edit self, take cause: Cause) -> Event {
   prove has_right_total(before, event) by { cases @subscription }
   prove is_credit_covered(before, event) by { cases @subscription }
 
+  if step.next is :paid(paid) { @paid_until = paid.term.period.until }
   @subscription = step.next
   @balance = left
   if to is not none { @has_subscribed = true }

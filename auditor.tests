@@ -36,6 +36,17 @@ fn expect_days_billed_once(history: [Event]) {
   }
 }
 
+// Returns the last day that stands billed, once credits and voids are taken off.
+pub fn last_day_billed(history: [Event]) -> Date? {
+  var billed = Map<Date, Int>()
+  for event in history {
+    if event.billing.issued is some(invoice) { count_days(edit billed, invoice, 1) }
+    if event.billing.voided is some(invoice) { count_days(edit billed, invoice, -1) }
+  }
+
+  billed.keys().filter(day => billed.get(day) != 0).max()
+}
+
 fn count_days(edit billed: Map<Date, Int>, invoice: Invoice, sign: Int) {
   count_period(edit billed, invoice.charge.days, sign)
   if invoice.credit is some(credit) { count_period(edit billed, credit.days, -sign) }

@@ -127,3 +127,69 @@ test "the balance pays as it does for any sign-up" {
     "2027-07-05 period_end, #4 basic 2027-07-05..2027-08-05 1000, takes 1000, balance 5709 to 4709",
   ]
 }
+
+// They paid up to 2027-04-05 and left, and it's now 2027-04-10.
+fn gone_for_five_days(plan: Plan = basic) -> Story {
+  var story = new_customer("2027-03-05")
+  _ = story.does(:sign_up(plan, none))
+  _ = story.does(:cancel)
+  _ = story.waits_until("2027-04-10")
+  story
+}
+
+test "a start date can't reach back into paid time, but can be the day that it ended" {
+  var story = gone_for_five_days(each(basic, Plan { name: "free", cents: 0 }))
+  expect story.does(sign_up_from("2027-04-04", basic)) fails :refused(:start_already_paid)
+
+  // This year would take in all of the paid time, though its first day wasn't billed.
+  expect story.does(sign_up_from("2027-03-01", annual)) fails :refused(:start_already_paid)
+  expect story.does(sign_up_from("2027-04-05", basic))[0]
+    .contains("#2 basic 2027-04-05..2027-05-05 1000, paid 1000,")
+}
+
+test "a bad card isn't tried for days that are paid, and a void invoice doesn't hide them" {
+  var story = gone_for_five_days()
+  _ = story.does(:card(:expire))
+  expect story.does(sign_up_from("2027-04-08", basic))[0].contains("declined 1000, void #2")
+  expect story.does(sign_up_from("2027-04-04", basic)) fails :refused(:start_already_paid)
+  _ = story.does(:card(:replace))
+  expect story.does(sign_up_from("2027-04-05", basic))[0].contains("paid 1000,")
+}
+
+test "a start date can reach back over days that were credited" {
+  var story = left_with_a_balance()
+  _ = story.waits_until("2027-04-10")
+  expect story.does(sign_up_from("2027-03-30", basic)) fails :refused(:start_already_paid)
+  expect story.does(sign_up_from("2027-03-31", basic))[0].contains("2027-03-31..2027-04-30 1000,")
+}
+
+test "a start date can reach back over a grace period, unless its invoice was paid" {
+  var lapsed = new_customer("2027-03-01")
+  _ = lapsed.does(:sign_up(basic, none))
+  _ = lapsed.does(:card(:expire))
+  _ = lapsed.does_on("2027-04-02", :cancel)
+  var settled = copy lapsed
+  _ = lapsed.does_on("2027-04-10", :card(:replace))
+  expect lapsed.does(sign_up_from("2027-03-31", basic)) fails :refused(:start_already_paid)
+  expect lapsed.does(sign_up_from("2027-04-01", basic))[0].contains("2027-04-01..2027-05-01 1000,")
+
+  _ = settled.does(:card(:replace))
+  expect settled.does_on("2027-05-05", sign_up_from("2027-04-30", basic)) fails :refused(
+    :start_already_paid
+  )
+}
+
+test "a start date can reach back over a trial or a pause" {
+  var story = new_customer("2027-03-01")
+  if each(true, false) {
+    _ = story.does_on("2027-03-25", :sign_up(starter, none))
+    _ = story.does(:cancel)
+  } else {
+    _ = story.does(:sign_up(basic, none))
+    _ = story.does(:pause(2))
+    _ = story.does_on("2027-04-10", :cancel)
+  }
+
+  expect story.does_on("2027-04-10", sign_up_from("2027-04-01", basic))[0]
+    .contains("2027-04-01..2027-05-01 1000, paid 1000,")
+}

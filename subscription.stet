@@ -41,6 +41,7 @@ pub data Facts {
   switch_at_once: Bool,
   next_invoice: Int,
   is_first_subscription: Bool,
+  paid_until: Date?,
 }
 
 pub data Step { next: Subscription, billing: Billing = Billing {} }
@@ -121,6 +122,9 @@ fn Subscription.sign_up(self, plan: Plan, start: Date?, facts: Facts) -> Step {
   if first_day > facts.today { fail Refusal.start_in_future }
   term = term_around(first_day, plan, first_day.day)
   if not term.period.has(facts.today) { fail Refusal.start_too_early }
+
+  // The whole period is charged, so it can't reach back into an earlier subscription's paid time.
+  if facts.paid_until is some(until) and first_day < until { fail Refusal.start_already_paid }
   pay_now(invoice_for(term, first_day, facts), term, facts, if_declined: self)
 }
 

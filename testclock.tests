@@ -1,6 +1,6 @@
 import crc
 import time { Date }
-import ./auditor { expect_rules_hold }
+import ./auditor { expect_rules_hold, last_day_billed }
 import ./calendar { Cents }
 import ./events { CardChange }
 import ./helpers { basic, date, describe, premium, standard, week_of_grace, with_trial, yearly }
@@ -342,27 +342,26 @@ type ShortMonths = Int where 1 <= it <= 2
 type Move =
   | wait(u8)
   | join(Cents, ShortMonths)
+  | join_late(Cents, ShortMonths, u8)
   | switch(Cents, ShortMonths)
   | pause(ShortMonths)
   | cancel
   | resume
   | card(CardChange)
 
-test "the rules hold whatever a customer is told to do" (
-  policy: Policy,
-  has_trial: Bool,
-  moves: List<Move>,
-) {
-  var clock = TestClock(date("2027-12-31"), policy, 0)
-  ann = clock.add_customers(1, Habits {})
-  var history = clock.act(ann, :sign_up(if has_trial { with_trial } else { basic }, none))
+// Adds a customer who signs up and makes these moves, and returns their history.
+fn TestClock.play(edit self, has_trial: Bool, moves: [Move]) -> List<Event> {
+  ann = @add_customers(1, Habits {})
+  var history = @act(ann, :sign_up(if has_trial { with_trial } else { basic }, none))
   for move in moves {
     action: Action = match move {
       :wait(days) => {
-        history += clock.advance_to(days_after(clock.today, days % 50))
+        history += @advance_to(days_after(@today, days % 50))
         continue
       }
       :join(cents, months) => :sign_up(Plan { name: "{cents}", cents, months }, none)
+      :join_late(cents, months, days) =>
+        :sign_up(Plan { name: "{cents}", cents, months }, days_after(@today, -Int(days % 70)))
       :switch(cents, months) => :change_plan(Plan { name: "{cents}", cents, months })
       :pause(months) => :pause(months)
       :cancel => :cancel
@@ -370,8 +369,41 @@ test "the rules hold whatever a customer is told to do" (
       :card(change) => :card(change)
     }
 
-    history += clock.act(ann, action) catch :refused(_) { continue }
+    history += @act(ann, action) catch :refused(_) { continue }
   }
 
+  history
+}
+
+test "the rules hold whatever a customer is told to do" (
+  policy: Policy,
+  has_trial: Bool,
+  moves: List<Move>,
+) {
+  var clock = TestClock(date("2027-12-31"), policy, 0)
+  history = clock.play(has_trial, moves)
   expect_rules_hold(history, policy, clock.today)
+}
+
+test "a start date is refused for a customer's past only if a day would be billed twice" (
+  switch_at_once: Bool,
+  has_trial: Bool,
+  moves: List<Move>,
+) {
+  var clock = TestClock(date("2027-12-31"), Policy { ..week_of_grace, switch_at_once }, 0)
+  var history = clock.play(has_trial, moves)
+
+  // No period here is as long as 70 days, so this ends any subscription.
+  history += clock.act(0, :cancel) catch :refused(_) { List<Event>() }
+  history += clock.advance_to(days_after(clock.today, 70))
+
+  last_billed = last_day_billed(history)
+  for start in days_after(clock.today, -150).through(clock.today) {
+    var tried = copy clock
+    if last_billed is some(last) and start <= last {
+      expect tried.act(0, :sign_up(yearly, start)) fails :refused(:start_already_paid)
+    } else {
+      expect tried.act(0, :sign_up(yearly, start))[0].billing.issued?.charge.days.from == start
+    }
+  }
 }
