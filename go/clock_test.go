@@ -85,7 +85,7 @@ func TestEachActionComesBackAsItsEvent(t *testing.T) {
 		{Kind: RunOutOfFunds}, {Kind: TopUp}, {Kind: ExpireCard}, {Kind: ReplaceCard},
 	} {
 		expect(t, must(clock.Act(ann, action)).Events,
-			[]Event{{day(1, 1), ann, action.Kind, action.Plan, action.Months}})
+			[]Event{{day(1, 1), ann, action.Kind, action.Plan, action.Months, time.Time{}}})
 	}
 }
 

@@ -103,14 +103,29 @@ func actionToC(action Action, pins *runtime.Pinner) (*C.testclock_Action, error)
 	}
 	out.kind = C.uint8_t(kind)
 	switch action.Kind {
-	case SignUp, ChangePlan:
-		// Go sees the union as bytes, which mustn't be assigned a pointer, so this copies bytes.
-		plan := planToC(action.Plan, pins)
-		copy(out.anon0[:], unsafe.Slice((*byte)(unsafe.Pointer(&plan)), unsafe.Sizeof(plan)))
+	case SignUp:
+		start := C.testclock_DateOrNone{
+			is_some: C.bool(!action.StartDate.IsZero()),
+			value:   dateToC(action.StartDate),
+		}
+		setDetail(out, signUp{planToC(action.Plan, pins), start})
+	case ChangePlan:
+		setDetail(out, planToC(action.Plan, pins))
 	case Pause:
 		*(*C.int64_t)(detail) = C.int64_t(action.Months)
 	}
 	return out, nil
+}
+
+// signUp is laid out as the sign_up member of testclock_Action's union, which has no type name in C.
+type signUp struct {
+	plan  C.testclock_Plan
+	start C.testclock_DateOrNone
+}
+
+// Go sees the union as bytes, which mustn't be assigned a pointer, so this copies bytes.
+func setDetail[T any](action *C.testclock_Action, detail T) {
+	copy(action.anon0[:], unsafe.Slice((*byte)(unsafe.Pointer(&detail)), unsafe.Sizeof(detail)))
 }
 
 // pinned returns the address of items, which C may read until pins is unpinned.
@@ -176,7 +191,13 @@ func eventFromC(from *C.testclock_Event) Event {
 
 	event.Kind = actionKinds[action.kind]
 	switch event.Kind {
-	case SignUp, ChangePlan:
+	case SignUp:
+		given := (*signUp)(detail)
+		event.Plan = planFromC(&given.plan)
+		if given.start.is_some {
+			event.StartDate = dateFromC(given.start.value)
+		}
+	case ChangePlan:
 		event.Plan = planFromC((*C.testclock_Plan)(detail))
 	case Pause:
 		event.Months = int(*(*C.int64_t)(detail))

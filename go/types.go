@@ -84,6 +84,11 @@ type Action struct {
 	Kind   Kind
 	Plan   Plan // for SignUp and ChangePlan
 	Months int  // for Pause
+
+	// A SignUp with a StartDate has no trial, and is charged today for the whole period that began on
+	// that date. It's refused unless that period includes today, and no day that's already paid for.
+	// The zero Time means no start date.
+	StartDate time.Time
 }
 
 // An Event is an action that a customer took, or a timer that fell due.
@@ -93,6 +98,8 @@ type Event struct {
 	Kind     Kind
 	Plan     Plan // for SignUp and ChangePlan
 	Months   int  // for Pause
+
+	StartDate time.Time // for a SignUp that gave one, and otherwise the zero Time
 }
 
 // A Line prices a plan for the days from From up to Until, which isn't included.

@@ -1,0 +1,53 @@
+package testclock
+
+import (
+	"testing"
+	"time"
+)
+
+func TestASignUpsEventGivesItsStartDate(t *testing.T) {
+	clock := newClock(t, day(4, 10))
+	ann := must(clock.AddCustomer())
+
+	// It's already April 4 in UTC, and the plan has a trial that mustn't begin.
+	evening := time.Date(2027, 4, 3, 23, 0, 0, 0, time.FixedZone("west", -8*60*60))
+	signUp := Event{Date: day(4, 10), Kind: SignUp, Plan: premium, StartDate: day(4, 3)}
+	expect(t, must(clock.Act(ann, Action{Kind: SignUp, Plan: premium, StartDate: evening})), Report{
+		Events: []Event{signUp},
+		Invoices: []Invoice{
+			{Cause: signUp, Number: 1, Charge: Line{"prémium", day(4, 3), day(5, 3), 1500}, Total: 1500},
+		},
+		Payments:      []Payment{{signUp, 1, 1500, true}},
+		AccessChanges: []AccessChange{{signUp, "", "prémium"}},
+	})
+	expect(t, must(clock.AdvanceTo(day(6, 3))).Events,
+		[]Event{{Date: day(5, 3), Kind: PeriodEnd}, {Date: day(6, 3), Kind: PeriodEnd}})
+}
+
+func TestTodayIsAStartDateAndTheZeroTimeIsNot(t *testing.T) {
+	clock := newClock(t, day(4, 10))
+	for start, invoices := range map[time.Time]int{day(4, 10): 1, {}: 0} {
+		report := must(clock.Act(must(clock.AddCustomer()), Action{Kind: SignUp, Plan: premium, StartDate: start}))
+		expect(t, len(report.Invoices), invoices)
+		expect(t, report.Events[0].StartDate, start)
+	}
+}
+
+func TestABadStartDateLeavesTheClockAsItWas(t *testing.T) {
+	clock := newClock(t, day(3, 5))
+	ann := must(clock.AddCustomer())
+	must(clock.Act(ann, Action{Kind: SignUp, Plan: basic}))
+	must(clock.Act(ann, Action{Kind: Cancel}))
+	must(clock.AdvanceTo(day(4, 10)))
+	signUpFrom := func(start time.Time) (Report, error) {
+		return clock.Act(ann, Action{Kind: SignUp, Plan: basic, StartDate: start})
+	}
+
+	expectError(t, errorOf(signUpFrom(day(4, 11))), ErrRefused, "after today")
+	expectError(t, errorOf(signUpFrom(day(3, 10))), ErrRefused, "already over")
+	expectError(t, errorOf(signUpFrom(day(4, 4))), ErrRefused, "already paid")
+	for _, years := range []int{-2028, 7973} {
+		expectError(t, errorOf(signUpFrom(day(4, 5).AddDate(years, 0, 0))), ErrInvalid, "Year")
+	}
+	expect(t, must(signUpFrom(day(4, 5))).Invoices[0].Number, 2)
+}
