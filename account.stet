@@ -59,9 +59,13 @@ pub type Account {
   claim matches_requests(@subscription, books(@history))
   claim matches_timers(@subscription, @today, books(@history), @policy.grace_days)
   claim @has_subscribed == books(@history).has_subscribed()
+  claim @paid_until == books(@history).paid?.days.until
   claim matches_access(@subscription, @today, books(@history))
   claim every day: Date {
     matches_billing(@subscription, @today, day, times_billed(@history, day))
+  }
+  claim every day: Date {
+    times_billed(@history, day) == 0 or is_paid_or_owed(@subscription, books(@history), day)
   }
 
 pub fn Account.new(customer: Int, today: ClockDate, take policy: Frozen<Policy>) -> Account {
@@ -84,7 +88,7 @@ pub fn Account.act(edit self, action: Action, edit log: List<Event>) {
   proved require @is_up_to_date()
   claim @today == old @today and @is_up_to_date()
   claim if fails { identical(self, old self) and log == old log }
-  claim if books(old @history).must_accept(action) { succeeds }
+  claim if books(old @history).must_accept(action, @today) { succeeds }
   claim @has_logged(old self, old log, log)
   claim if succeeds {
     reports_action(log[(old log).size..], action, @customer, @today)
@@ -143,7 +147,7 @@ fn Account.apply(edit self, take cause: Cause) -> Event {
     @history == old @history + [result] and result.cause == old cause and result.date == @today
   } else {
     cause is :action(action)
-      and not books(@history).must_accept(action)
+      and not books(@history).must_accept(action, @today)
       and identical(self, old self)
   }
 

@@ -36,6 +36,11 @@ spec fn matches_billing(subscription: Subscription, today: Date, day: Date, time
   }
 }
 
+// No other day stands billed, so a start date may reach back to where the paid time ended.
+spec fn is_paid_or_owed(subscription: Subscription, totals: Books, day: Date) -> Bool {
+  totals.is_paid_for(day) or (subscription is :overdue(overdue) and overdue.term.period.has(day))
+}
+
 spec fn matches_books(subscription: Subscription, totals: Books) -> Bool {
   match subscription {
     :paid(paid) => totals.unpaid is none

@@ -52,7 +52,7 @@ pub spec data Books {
   sold_cents: Int = 0,
   // Where the latest listed change left the balance.
   balance: Int = 0,
-  // The day of the month on which the latest subscription was first billed.
+  // The day of the month on which the latest subscription's first period began.
   billing_day: Int = 0,
   // The plan that the customer last asked for, unless its invoice was declined.
   chosen: Plan? = none,
@@ -80,7 +80,7 @@ pub spec fn Books.after(self, event: Event) -> Books {
     next.unpaid = (invoice, event.date)
     if invoice.credit is none { next.period_cents = 0 }
     if event.cause is :action(:sign_up(_, _)) | :timer(:trial_end) {
-      next.billing_day = event.date.day
+      next.billing_day = start_of(event).day
     }
   } else if event.cause is :action(:sign_up(plan, _)) {
     next.trial = (event.date, plan.trial_days)
@@ -116,6 +116,11 @@ pub spec fn Books.after(self, event: Event) -> Books {
   if is_issued and not is_void { next.billed_plan = next.chosen }
   if is_issued or event.billing.payment is not none { next.last_attempt = event.date }
   next
+}
+
+// The start date that a sign-up gives, or else the event's own date.
+spec fn start_of(event: Event) -> Date {
+  if event.cause is :action(:sign_up(_, some(start))) { start } else { event.date }
 }
 
 spec fn credit_on(invoice: Invoice) -> Int { invoice.credit?.cents else 0 }
@@ -185,9 +190,10 @@ pub spec fn keeps_billing_day(before: Books, event: Event) -> Bool {
     and (event.cause is :action(_) or is_on_billing_day(invoice.charge.days.from, billing_day))
 }
 
-// An invoice is for the plan that the customer chose, and for that plan's months. A renewal begins
-// on the day that the paid time ended, or just as many months later as they paused for. With
-// `keeps_billing_day`, this fixes both ends of every invoice.
+// An invoice is for the plan that the customer chose, and for that plan's months. A first period
+// begins on any start date, and includes today. A renewal begins on the day that the paid time
+// ended, or just as many months later as they paused for. With `keeps_billing_day`, this fixes both
+// ends of every invoice.
 pub spec fn follows_on(before: Books, event: Event) -> Bool {
   invoice = event.billing.issued
     else return event.cause is not :timer(:period_end) or before.request is not :renew
@@ -209,7 +215,8 @@ pub spec fn follows_on(before: Books, event: Event) -> Bool {
       == plan.months - if is_before_billing_day(event.date, before.billing_day) { 1 } else { 0 }
 
   invoice.charge.plan == plan.name and match event.cause {
-    :action(:sign_up(_, _)) | :timer(:trial_end) => is_whole and days.from == event.date
+    :action(:sign_up(_, _)) | :timer(:trial_end) =>
+      is_whole and days.from == start_of(event) and count_in(days, event.date) == 1
     :timer(:period_end) => is_whole and before.paid is some(paid) and days.from == paid.days.until
     :timer(:pause_end) => is_whole and before.is_end_of_pause(days.from)
     :action(:change_plan(_)) if before.changes_length(event) =>

@@ -6,7 +6,8 @@ part of audit
 pub spec fn has_right_cause(before: Books, event: Event, policy: Policy) -> Bool {
   could_happen = match event.cause {
     :timer(timer) => before.is_due(timer, event.date, policy)
-    :action(action) => before.allows(action) and not before.has_timer_due(event.date, policy)
+    :action(action) =>
+      before.allows(action, event.date) and not before.has_timer_due(event.date, policy)
   }
 
   could_happen
@@ -76,9 +77,12 @@ pub spec fn days_since(first: Date, day: Date) -> Int {
   time.epoch_day(day) - time.epoch_day(first)
 }
 
-spec fn Books.allows(self, action: Action) -> Bool {
+spec fn Books.allows(self, action: Action, day: Date) -> Bool {
   match action {
-    :sign_up(_, _) => @stage() is :unsubscribed
+    :sign_up(_, none) => @stage() is :unsubscribed
+    :sign_up(plan, some(start)) => @stage() is :unsubscribed
+      and is_in_first_period(day, start, plan.months)
+      and not @is_paid_for(start)
     :change_plan(_) => @stage() is :trial | :paid | :paused
     :pause(_) => @stage() is :paid
     :cancel | :resume => @stage() is not :unsubscribed
@@ -86,10 +90,16 @@ spec fn Books.allows(self, action: Action) -> Bool {
   }
 }
 
+spec fn is_in_first_period(day: Date, start: Date, months: Int) -> Bool {
+  whole_months = months_between(start, day)
+    - if is_before_billing_day(day, start.day) { 1 } else { 0 }
+  0 <= whole_months < months
+}
+
 // Whether an action is allowed and would change something, so that it can't be refused. The books
 // don't follow the card, so of its changes this only covers a new one.
-pub spec fn Books.must_accept(self, action: Action) -> Bool {
-  @allows(action) and match action {
+pub spec fn Books.must_accept(self, action: Action, day: Date) -> Bool {
+  @allows(action, day) and match action {
     :sign_up(_, _) => true
     :change_plan(plan) => @chosen != plan
     :pause(months) => @request != :pause(months)
@@ -101,7 +111,8 @@ pub spec fn Books.must_accept(self, action: Action) -> Bool {
 
 spec fn calls_for_invoice(before: Books, event: Event, policy: Policy) -> Bool {
   match event.cause {
-    :action(:sign_up(plan, _)) => plan.trial_days == 0 or before.has_subscribed()
+    :action(:sign_up(plan, start)) =>
+      start is not none or plan.trial_days == 0 or before.has_subscribed()
     :action(:change_plan(_)) if policy.switch_at_once => before.stage() is :paid
     :action(:change_plan(plan)) => before.stage() is :paid
       and before.billed_plan is some(current)

@@ -37,7 +37,7 @@ pub fn Customer.start_day(edit self, day: ClockDate, edit log: List<Event>) {
 pub fn Customer.act(edit self, action: Action, edit log: List<Event>) {
   claim @account.today == old @account.today and @account.has_logged(old @account, old log, log)
   claim if fails { identical(self, old self) and log == old log }
-  claim if books(old @account.history).must_accept(action) { succeeds }
+  claim if books(old @account.history).must_accept(action, @account.today) { succeeds }
   claim if succeeds {
     reports_action(log[(old log).size..], action, @account.customer, @account.today)
   }

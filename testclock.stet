@@ -44,7 +44,7 @@ pub type TestClock {
     totals.has_rightful_access(@today, @policy.grace_days)
       and not totals.has_timer_due(@today, @policy)
   }
-  // **Nobody is billed for a day that they can't watch, or skips a day's billing.**
+  // **Nobody who can't watch is billed for today or later, and nobody skips a day's billing.**
   claim every number in 0..@customers.size {
     bills_what_is_watched(events_of(@reported, number), @today)
   }
@@ -81,7 +81,7 @@ export fn TestClock.act(edit self, number: Int, action: Action) -> List<Event> f
 
   // **An action that makes sense is never refused.**
   claim if 0 <= number < old @customers.size
-      and books(events_of(old @reported, number)).must_accept(action) {
+      and books(events_of(old @reported, number)).must_accept(action, @today) {
     succeeds
   }
 
