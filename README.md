@@ -102,7 +102,28 @@ with an upgrade's arithmetic.
 - **`Report.BalanceChanges`** lists each event that changed a balance, with the amounts before and
   after.
 
-[NOTES.md](NOTES.md) has the finer points.
+## Signing up from an earlier date
+A sign-up through an app store can reach the billing system late, dated from the purchase. To script
+one, give the action a `StartDate`. The zero `time.Time` means none, and habits never give one.
+
+```go
+// It's April 10. This charges 799 for April 3 up to May 3, and renews on May 3.
+april3 := time.Date(2027, time.April, 3, 0, 0, 0, 0, time.UTC)
+report, err := clock.Act(customer, testclock.Action{Kind: testclock.SignUp, Plan: basic, StartDate: april3})
+```
+
+- **The first period** begins on the start date, whose day of the month becomes the billing day. It
+  may be before the day on which the clock started.
+- **The invoice** is issued today, for the plan's full price, and access begins today. The balance and
+  a declined card work as for any sign-up. The event is dated today, and has the `StartDate` too.
+- **There's no trial,** even if the start date is today. Once paid, it counts as the customer's first
+  subscription, so there's none later either.
+- **It's refused** (`ErrRefused`) if the start date is after today, or so early that the first period
+  wouldn't include today, or if the customer has a subscription.
+- **A returning customer** is also refused if the start date is before the end of the time that they
+  last paid for, since those days would be billed twice. The day that it ended is allowed.
+
+[NOTES.md](NOTES.md) has the finer points of all these rules.
 
 ## What's proved, and what's tested
 These are proved of each customer's events as they leave the clock, for any plans, grace period,
@@ -129,6 +150,9 @@ each and in order.
   plan's length and price. Unless they've canceled or paused, the end of a period brings a renewal,
   which begins where the paid time ended. After a full pause, it begins just as many months later as
   they asked.
+- A sign-up with a start date has no trial, and is invoiced that day for a whole period that begins on
+  the start date and includes today. The start date's day of the month is its billing day, so it
+  renews on the dates that one bought then would. Once it's paid, no later sign-up has a trial.
 - While an invoice is overdue, no later period is billed. If one has begun, its renewal waits for the
   day that the debt is paid. If it's never paid, or they've canceled, those days go unbilled.
 - No event ends access while paid time, a trial or an unpaid invoice's grace period is left. Once a
@@ -149,6 +173,8 @@ ranges are checked on each call. The rest is only tested:
   over thousands of customer years, with the setting on and off. Which other changes to a card are
   accepted, that an action that would change nothing is refused, and that the largest price fits in a
   balance have examples alone.
+- **Start dates:** which reason a refusal gives, and that one for reaching into paid time comes only
+  where a day would really be billed twice. The example's billing system knows nothing of start dates.
 - **Seeds and habits:** that a seed gives the same history however the clock is stepped, that
   customers differ and don't affect one another, and how waits, plans, pauses and card lives are
   spread. The choices that a few seeds give are pinned, in Stet and in Go, and so is what two of them
@@ -170,6 +196,6 @@ histories, in its own terms, in case a claim is wrong.
 | account_proofs.stet, testclock_proofs.stet | The facts that carry their proofs |
 | auditor.tests | A second check of the rules, for tests |
 | story.tests | A clock with one customer, for scripted cases |
-| switching.tests | Cases for switching at once |
+| switching.tests, start_date.tests | Cases for switching at once, and for start dates |
 | go/ | The Go package, and in example/ a small caller |
 | test/hosts.sh | Builds the library and runs the Go tests |
