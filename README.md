@@ -126,59 +126,70 @@ report, err := clock.Act(customer, testclock.Action{Kind: testclock.SignUp, Plan
 [NOTES.md](NOTES.md) has the finer points of all these rules.
 
 ## What's proved, and what's tested
-These are proved of each customer's events as they leave the clock, for any plans, grace period,
-habits, seed and actions, with `SwitchAtOnce` on or off. account.stet states them in the terms of
-audit.stet, and testclock.stet claims that the clock returns each account's events, all of them, once
-each and in order.
+These rules are proved of each customer's events, for any plans, grace period, habits, seed and
+actions, with `SwitchAtOnce` on or off. The clock is proved to return all of those events, once each
+and in order. The claims are in account.stet and testclock.stet, in the terms of audit.stet.
+
+**Money**
 - No day stands billed twice, once credits and void invoices are taken off.
-- A credit is only for paid days from today on, and is at most their exact share of the latest paid
-  charge. It's also at most what the card and the balance have paid for that billing period, counting
-  what was credited to it from a period that it replaced. This limits each credit, and not their sum:
-  a period's credits can add up to more than was paid.
+- A credit is only for paid days from today on, and is at most their share of the latest paid charge.
+- A credit is also at most what was paid for that billing period, whether by the card, the balance or
+  the credit from a period that it replaced. This limits each credit, and not their sum.
 - No cent appears or vanishes. After every event, what the card has paid equals the charges less the
   credits on paid invoices, plus the balance, plus what an overdue invoice has taken from it. No
   balance or total is negative.
 - Leftover credit goes to the balance, and any other invoice takes all that it can use from there
-  before the card is tried. A void gives that back, and nothing else moves a balance. With the setting
-  off, every balance stays zero.
-- In paid time, an upgrade is billed that day, and with the setting on so is any change of plan. Its
-  invoice credits all the unused days. The period keeps its end if the plans have the same length, and
-  otherwise ends the new plan's months after the latest monthly billing date.
-- Every invoice runs up to the billing day, or the end of a shorter month, and every renewal begins
-  there too.
-- Every invoice is for the plan that the customer chose, and one for a sign-up or a renewal has that
-  plan's length and price. Unless they've canceled or paused, the end of a period brings a renewal,
-  which begins where the paid time ended. After a full pause, it begins just as many months later as
-  they asked.
-- A sign-up with a start date has no trial, and is invoiced that day for a whole period that begins on
-  the start date and includes today. The start date's day of the month is its billing day, so it
-  renews on the dates that one bought then would. Once it's paid, no later sign-up has a trial.
-- While an invoice is overdue, no later period is billed. If one has begun, its renewal waits for the
-  day that the debt is paid. If it's never paid, or they've canceled, those days go unbilled.
-- No event ends access while paid time, a trial or an unpaid invoice's grace period is left. Once a
-  day's timers have run, and after each action, the customer has access exactly if one of those is.
+  before the card is tried. A void gives that back, and nothing else moves a balance. With
+  `SwitchAtOnce` off, every balance stays zero.
+
+**Invoices and their dates**
+- Every invoice runs up to the billing day, or the end of a shorter month, and every renewal begins on
+  such a date. So billing that began on the thirty-first returns to it.
+- Every invoice is for the plan that the customer chose. A sign-up or a renewal has that plan's length
+  and price.
+- Unless the customer has canceled or paused, a renewal begins where the paid time ended. After a full
+  pause, it begins just as many months later as they asked.
+- A renewal waits while an earlier invoice is overdue, and is issued on the day that the debt is paid.
+  If that's never paid, or the customer has canceled, there's no renewal. A later sign-up can still
+  bill those days, if its start date reaches back over them.
+- In paid time, an upgrade is invoiced at once, and with `SwitchAtOnce` so is any change of plan. The
+  period keeps its end if the plans have the same length. Otherwise a new one is counted from the
+  latest monthly billing date.
+- The credit for such a change names all the unused days. That it's large enough, and that the charge
+  is right to the cent, are only tested. So is the charge for an early resume.
+- A sign-up with a start date is invoiced today, for a whole period that begins on the start date and
+  includes today. It renews on the same dates as one bought on the start date. It has no trial, and
+  once it's paid, neither has any later sign-up.
+
+**Access**
+- No event ends access while paid time, a trial or an unpaid invoice's grace period is left. Between
+  calls, a customer has access exactly if one of those is left.
 - A customer who can't watch, or is on trial, has no day billed from today on. One who is watching,
   past any trial and with nothing overdue, has today billed once.
-- Every event has the right cause. Apart from the end of a period that waits for a debt, a timer runs
-  on the very day that it's due, and none is missed. An event has just the invoice, the try of the
-  card, the void and the changes in access and balance that its cause calls for.
-- A scripted sign-up, change of plan, pause, cancellation or resume is never refused if the rules
-  allow it and it would change something, and a new card is never refused. An action that's accepted
-  comes back as the first event of its call.
 
-The proofs are about calls that return, and stop where the events are copied to Go. Arguments'
-ranges are checked on each call. The rest is only tested:
-- **Billing:** whether a card pays, invoice numbers, and the exact charge and credit for a change of
-  plan or an early resume. These have examples, and are compared with the example's billing system
-  over thousands of customer years, with the setting on and off. Which other changes to a card are
-  accepted, that an action that would change nothing is refused, and that the largest price fits in a
-  balance have examples alone.
-- **Start dates:** which reason a refusal gives, and that one for reaching into paid time comes only
-  where a day would really be billed twice. The example's billing system knows nothing of start dates.
-- **Seeds and habits:** that a seed gives the same history however the clock is stepped, that
-  customers differ and don't affect one another, and how waits, plans, pauses and card lives are
-  spread. The choices that a few seeds give are pinned, in Stet and in Go, and so is what two of them
-  are billed with the setting off.
+**Events**
+- Every timer runs on the day that it's due, and none is missed. Only the end of a period can be late,
+  when it waits for a debt.
+- An event has just the results that its cause calls for: any invoice, try of the card, void, and
+  change in access or balance.
+- A scripted sign-up, change of plan, pause, cancellation or resume is never refused if the rules
+  allow it and it would change something. A new card is never refused. An accepted action is the first
+  event that its call returns.
+
+The proofs say what a call returns, and not that it can't panic, which would close the clock
+(`ErrClosed`). They stop where the events are copied to Go. Arguments' ranges are checked on each call.
+The rest is only tested:
+- **Billing:** whether a card pays, and invoice numbers. These, and the amounts for a change of plan or
+  an early resume, have examples and are compared with the example's billing system over thousands of
+  customer years, with `SwitchAtOnce` on and off.
+- **By examples alone:** which other changes to a card are accepted, that an action that would change
+  nothing is refused, and that the largest price fits in a balance.
+- **Start dates:** which reason a refusal gives, and that a returning customer is refused for paid
+  time only if a day would really be billed twice. The example's billing system has no start dates.
+- **Seeds and habits:** that customers do only what a script or their habits call for, that a seed
+  gives the same history however the clock is stepped, that customers differ and don't affect one
+  another, and how waits, plans, pauses and card lives are spread. The choices that a few seeds give
+  are pinned, in Stet and in Go, and so is what two of them are billed with `SwitchAtOnce` off.
 - **The Go package:** that it passes arguments and events on unchanged, and that goroutines can share
   a clock.
 
