@@ -22,6 +22,8 @@
 7. No cent appears or vanishes. After every event, what a customer's card has paid equals the charges
    less the credits on their paid invoices, plus their balance, plus whatever an overdue invoice has
    taken from it. No balance or total is negative, and nothing is ever paid out.
+8. No detail of an accepted action is dropped. Its event gives back the plan, months and start date
+   that it gave.
 
 ## Other rules
 - Billing begins when a trial ends, so that's the billing day. A 14-day trial from January 17 bills on

@@ -58,6 +58,10 @@ for _, change := range report.AccessChanges {
 [go/example/compare.go](go/example/compare.go) does: advance a day, pass the customers' actions on to
 your code, run its nightly job, and compare. To script one case, use `AddCustomer` and `Act`.
 
+Only a sign-up may give a `StartDate`, only a sign-up or a change of plan may give any part of a
+`Plan`, and only a pause may give `Months`. Any other action that gives one is invalid (`ErrInvalid`)
+and changes nothing, and the message names the detail. That comes before any refusal.
+
 A habit's wait counts its first day, so a wait of 1 means that very day, unless the habit's turn has
 passed. With `TopUp: 1` or `ReplaceCard: 1`, a card that runs out of funds by habit is mended before
 any renewal is declined, and `Resume: 1` takes back each pause or cancellation at once.
@@ -190,8 +194,8 @@ The rest is only tested:
   gives the same history however the clock is stepped, that customers differ and don't affect one
   another, and how waits, plans, pauses and card lives are spread. The choices that a few seeds give
   are pinned, in Stet and in Go, and so is what two of them are billed with `SwitchAtOnce` off.
-- **The Go package:** that it passes arguments and events on unchanged, and that goroutines can share
-  a clock.
+- **The Go package:** that it passes arguments and events on unchanged, that an accepted action's event
+  gives back every detail, and that goroutines can share a clock.
 
 auditor.tests also checks days billed, credits, balances, billing dates and access on generated
 histories, in its own terms, in case a claim is wrong.

@@ -102,7 +102,8 @@ func (c *Clock) AddCustomers(count int, habits Habits) (int, error) {
 func (c *Clock) AddCustomer() (int, error) { return c.AddCustomers(1, Habits{}) }
 
 // Act has a customer do something today. It returns ErrRefused if that makes no sense just now, as
-// with pausing a trial. A declined card isn't an error, and is in the report.
+// with pausing a trial. An invalid action gives ErrInvalid, even if it would also be refused. A
+// declined card isn't an error, and is in the report.
 func (c *Clock) Act(customer int, action Action) (Report, error) {
 	var pins runtime.Pinner
 	defer pins.Unpin()

@@ -142,6 +142,7 @@ func TestAnErrorLeavesTheClockAsItWas(t *testing.T) {
 		"isn't of its type": {Kind: SignUp, Plan: Plan{Name: "\xff", Months: 1}},
 		`"retry" isn't`:     {Kind: Retry},
 		`"" isn't`:          {},
+		`"upgrade" isn't`:   {Kind: "upgrade", Plan: premium},
 	} {
 		expectError(t, errorOf(clock.Act(ann, action)), ErrInvalid, words)
 	}

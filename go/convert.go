@@ -89,18 +89,22 @@ func noneIfZero(n int) C.testclock_IntOrNone {
 }
 
 func actionToC(action Action, pins *runtime.Pinner) (*C.testclock_Action, error) {
+	kind, change := slices.Index(actionKinds[:], action.Kind), slices.Index(cardKinds[:], action.Kind)
+	if (kind < 0 && change < 0) || action.Kind == "" {
+		return nil, fmt.Errorf("%w: %q isn't an action", ErrInvalid, action.Kind)
+	}
+	if err := checkDetails(action); err != nil {
+		return nil, err
+	}
+
 	out := new(C.testclock_Action)
 	detail := unsafe.Pointer(&out.anon0)
-	if change := slices.Index(cardKinds[:], action.Kind); change >= 0 {
+	if change >= 0 {
 		out.kind = C.testclock_Action_card
 		*(*C.testclock_CardChange)(detail) = C.testclock_CardChange(change)
 		return out, nil
 	}
 
-	kind := slices.Index(actionKinds[:], action.Kind)
-	if kind < 0 || action.Kind == "" {
-		return nil, fmt.Errorf("%w: %q isn't an action", ErrInvalid, action.Kind)
-	}
 	out.kind = C.uint8_t(kind)
 	switch action.Kind {
 	case SignUp:
@@ -115,6 +119,20 @@ func actionToC(action Action, pins *runtime.Pinner) (*C.testclock_Action, error)
 		*(*C.int64_t)(detail) = C.int64_t(action.Months)
 	}
 	return out, nil
+}
+
+// checkDetails rejects a detail that the library would never see, since its own actions have room
+// only for what they use.
+func checkDetails(action Action) error {
+	switch {
+	case !action.StartDate.IsZero() && action.Kind != SignUp:
+		return fmt.Errorf("%w: only a sign-up may give a start date", ErrInvalid)
+	case action.Plan != Plan{} && action.Kind != SignUp && action.Kind != ChangePlan:
+		return fmt.Errorf("%w: only a sign-up or a change of plan may give a plan", ErrInvalid)
+	case action.Months != 0 && action.Kind != Pause:
+		return fmt.Errorf("%w: only a pause may give months", ErrInvalid)
+	}
+	return nil
 }
 
 // signUp is laid out as the sign_up member of testclock_Action's union, which has no type name in C.

@@ -79,7 +79,8 @@ const (
 	GraceEnd  Kind = "grace_end"
 )
 
-// An Action is something for Clock.Act to have a customer do.
+// An Action is something for Clock.Act to have a customer do. It's invalid if it gives a detail that
+// its Kind doesn't use, so leave those zero.
 type Action struct {
 	Kind   Kind
 	Plan   Plan // for SignUp and ChangePlan
