@@ -1,6 +1,8 @@
 package testclock
 
 import (
+	"bytes"
+	"io/fs"
 	"os"
 	"os/exec"
 	"path/filepath"
@@ -37,4 +39,20 @@ func TestTheFirstExampleRunsFromAVendoredCopyAlone(t *testing.T) {
 	if output := runGo(t, vendoringModule(t), "test", "-v"); !strings.Contains(output, "--- PASS: Example") {
 		t.Errorf("the example didn't run:\n%s", output)
 	}
+}
+
+// One build reads only some of these files, and another platform or flag may need the rest.
+func TestAVendoredCopyHasEveryFileOfTheLibrary(t *testing.T) {
+	vendored := filepath.Join(vendoringModule(t), "vendor", "testclock")
+	err := filepath.WalkDir("lib", func(path string, entry fs.DirEntry, err error) error {
+		if err != nil || entry.IsDir() {
+			return err
+		}
+		copied, err := os.ReadFile(filepath.Join(vendored, path))
+		if err != nil || !bytes.Equal(copied, must(os.ReadFile(path))) {
+			t.Errorf("%s wasn't vendored", path)
+		}
+		return nil
+	})
+	expect(t, err, nil)
 }
