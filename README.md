@@ -20,6 +20,9 @@ To use it from your own module, run this there, with the path to this project's 
 
     go mod edit -require testclock@v0.0.0 -replace testclock=PATH/go
 
+If your module vendors its dependencies, run `go mod vendor` once it imports `testclock`, and again
+whenever you rebuild the library. The vendored copy has all that a build needs.
+
 ## Use it
 ```go
 start := time.Date(2027, time.January, 31, 0, 0, 0, 0, time.UTC)
@@ -195,7 +198,7 @@ The rest is only tested:
   another, and how waits, plans, pauses and card lives are spread. The choices that a few seeds give
   are pinned, in Stet and in Go, and so is what two of them are billed with `SwitchAtOnce` off.
 - **The Go package:** that it passes arguments and events on unchanged, that an accepted action's event
-  gives back every detail, and that goroutines can share a clock.
+  gives back every detail, that goroutines can share a clock, and that a vendored copy builds.
 
 auditor.tests also checks days billed, credits, balances, billing dates and access on generated
 histories, in its own terms, in case a claim is wrong.

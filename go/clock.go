@@ -10,7 +10,7 @@ package testclock
 import "C"
 
 import (
-	_ "embed"
+	"embed"
 	"errors"
 	"fmt"
 	"runtime"
@@ -19,10 +19,12 @@ import (
 	"unsafe"
 )
 
-// Go's build cache ignores an archive in LDFLAGS, so this makes it notice a new library.
+// Go doesn't count a subfolder's files as part of a package unless they're embedded. So this has
+// "go mod vendor" copy the library, and makes the build cache notice a new one. The linker leaves
+// the unused copy out of programs.
 //
-//go:embed lib/libtestclock.a
-var _ string
+//go:embed lib
+var _ embed.FS
 
 // Test for these with errors.Is. After ErrInvalid or ErrRefused, the clock is as it was.
 var (
