@@ -65,6 +65,10 @@ Only a sign-up may give a `StartDate`, only a sign-up or a change of plan may gi
 `Plan`, and only a pause may give `Months`. Any other action that gives one is invalid (`ErrInvalid`)
 and changes nothing, and the message names the detail. That comes before any refusal.
 
+A clock needs a `Start`, and `New` gives `ErrInvalid` without one. The first instant of the year 1 is
+Go's zero `time.Time` and means "none", so it can be neither a clock's start nor a start date. Any other
+time on that date is invalid as a start date too, since its event would give it back as none.
+
 A habit's wait counts its first day, so a wait of 1 means that very day, unless the habit's turn has
 passed. With `TopUp: 1` or `ReplaceCard: 1`, a card that runs out of funds by habit is mended before
 any renewal is declined, and `Resume: 1` takes back each pause or cancellation at once.

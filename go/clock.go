@@ -48,6 +48,10 @@ type native struct {
 
 // New returns a clock with no customers. Close it to free its memory.
 func New(config Config) (*Clock, error) {
+	if config.Start.IsZero() {
+		return nil, fmt.Errorf("%w: the clock's start is missing", ErrInvalid)
+	}
+
 	var pins runtime.Pinner
 	defer pins.Unpin()
 	start, policy := dateToC(config.Start), policyToC(config, &pins)

@@ -124,8 +124,8 @@ func errorOf[T any](_ T, err error) error { return err }
 
 func TestBadConfigsAreRejected(t *testing.T) {
 	for words, config := range map[string]Config{
-		"valid DayCount": {GraceDays: -1},
-		"valid Policy":   {GraceDays: 3, RetryDays: []int{1, 4}},
+		"valid DayCount": {Start: day(1, 1), GraceDays: -1},
+		"valid Policy":   {Start: day(1, 1), GraceDays: 3, RetryDays: []int{1, 4}},
 		"9899":           {Start: day(1, 1).AddDate(7900, 0, 0)},
 	} {
 		expectError(t, errorOf(New(config)), ErrInvalid, words)

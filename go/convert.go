@@ -121,8 +121,8 @@ func actionToC(action Action, pins *runtime.Pinner) (*C.testclock_Action, error)
 	return out, nil
 }
 
-// checkDetails rejects a detail that the library would never see, since its own actions have room
-// only for what they use.
+// checkDetails rejects a detail that the action's event couldn't give back. The library's own actions
+// have room only for what they use, and an event gives each date at midnight UTC.
 func checkDetails(action Action) error {
 	switch {
 	case !action.StartDate.IsZero() && action.Kind != SignUp:
@@ -131,6 +131,8 @@ func checkDetails(action Action) error {
 		return fmt.Errorf("%w: only a sign-up or a change of plan may give a plan", ErrInvalid)
 	case action.Months != 0 && action.Kind != Pause:
 		return fmt.Errorf("%w: only a pause may give months", ErrInvalid)
+	case !action.StartDate.IsZero() && dateFromC(dateToC(action.StartDate)).IsZero():
+		return fmt.Errorf("%w: a start date can't be January 1 of the year 1, which means none", ErrInvalid)
 	}
 	return nil
 }

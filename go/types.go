@@ -4,7 +4,7 @@ import "time"
 
 // Config sets up a Clock.
 type Config struct {
-	Start time.Time
+	Start time.Time // required, so it can't be the zero Time
 	Seed  int64
 
 	// When a renewal is declined, access goes on for GraceDays, and the card is tried again on each
@@ -88,7 +88,7 @@ type Action struct {
 
 	// A SignUp with a StartDate has no trial, and is charged today for the whole period that began on
 	// that date. It's refused unless that period includes today, and no day that's already paid for.
-	// The zero Time means no start date.
+	// The zero Time means no start date, and any other time on January 1 of the year 1 is invalid.
 	StartDate time.Time
 }
 
