@@ -73,6 +73,13 @@ A habit's wait counts its first day, so a wait of 1 means that very day, unless 
 passed. With `TopUp: 1` or `ReplaceCard: 1`, a card that runs out of funds by habit is mended before
 any renewal is declined, and `Resume: 1` takes back each pause or cancellation at once.
 
+`Downgrade` is slower than its wait while a change of plan is waiting. The wait is between picks, and a
+pick of the plan that's already waiting comes to nothing. It picks from the n entries of `Plans` that
+are neither the customer's present plan nor an upgrade. If k of those are the waiting plan, the next
+change takes `Downgrade` × n ÷ (n − k) days on average, and if they all are, none comes while it waits.
+So with `Downgrade: 10` and two plans to choose from, the first change takes 10 days and each later one
+20, until the paid time runs out. With `SwitchAtOnce`, no change ever waits.
+
 A year of 100,000 very restless customers (4 million events) takes about 13 seconds, and 3 GB as one
 report. Smaller steps give the same history in far less memory.
 

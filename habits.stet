@@ -21,8 +21,10 @@ pub data Habits {
   come_back: Wait? = none,
   // Picks a dearer plan of the same length.
   upgrade: Wait? = none,
-  // Picks a plan that isn't an upgrade.
+  // Picks a plan that's neither their present one nor an upgrade. This is the wait between picks,
+  // and a pick of the plan that's already waiting comes to nothing, so changes can be slower.
   downgrade: Wait? = none,
+  // Asks for a pause, unless a pause or a cancellation is already waiting.
   pause: Wait? = none,
   cancel: Wait? = none,
   // Ends a pause early, or takes back a pause or a cancellation.

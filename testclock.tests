@@ -253,6 +253,53 @@ test "a wait is the average number of days" {
   expect 9_000 < happened.sum(event => event.date.day_of_year()) < 11_000
 }
 
+// Signs 2,000 customers up for a year, and returns the average days up to each one's first
+// downgrade, and from that to their second. The last only counts those who first chose `waiting`.
+fn downgrade_waits(plans: List<Plan>, waiting: Plan) -> (F64, F64) {
+  var clock = populated(2000, Habits { plans, downgrade: 10 })
+  for number in 0..2000 { _ = clock.act(number, :sign_up(yearly, none)) }
+
+  var firsts = List<Int>(), seconds = List<Int>()
+  for _, changes in clock.advance_to(date("2027-12-31")).group_by(event => event.customer) {
+    first_day = changes[0].date.day_of_year()
+    firsts.push(first_day)
+    if changes[0].cause == :action(:change_plan(waiting)) {
+      seconds.push(changes[1].date.day_of_year() - first_day)
+    }
+  }
+
+  expect firsts.size == 2000
+  (F64(firsts.sum()) / F64(firsts.size), F64(seconds.sum()) / F64(seconds.size))
+}
+
+// Each margin is at least three standard deviations.
+test "a downgrade's wait grows by the share of picks that name the waiting plan" {
+  (plans, waiting, days) = each<(List<Plan>, Plan, F64)>(
+    ([basic, premium], basic, 20.0),
+    ([basic, premium], premium, 20.0),
+    ([basic, premium, yearly], basic, 20.0),
+    ([basic, standard, premium], basic, 15.0),
+    ([basic, basic, premium], basic, 30.0),
+    ([basic, basic, premium], premium, 15.0),
+  )
+  (first, second) = downgrade_waits(plans, waiting)
+  expect 9.3 < first < 10.7
+  expect 0.88 * days < second < 1.12 * days
+}
+
+test "with one plan to choose, there's no second downgrade until the first takes effect" {
+  var clock = populated(1, Habits { plans: [basic], downgrade: 1 })
+  _ = clock.act(0, :sign_up(yearly, none))
+  expect clock.advance_to(date("2027-12-31")).map(describe) == ["2027-01-01 change_plan"]
+}
+
+test "nobody pauses by habit while a pause or a cancellation is waiting" {
+  var clock = populated(1, Habits { pause: 1, longest_pause: 3 })
+  _ = clock.act(0, :sign_up(yearly, none))
+  _ = clock.act(0, each(Action.cancel, Action.pause(12)))
+  expect clock.advance_to(date("2027-12-31")) == []
+}
+
 test "a wait counts its first day, so a wait of 1 undoes an earlier habit that very day" {
   joiner = Habits { plans: [basic], sign_up: 1 }
   (habits, first, second) = each(

@@ -37,11 +37,15 @@ type Habits struct {
 	// means that very day, unless the habit's turn has passed. With TopUp or ReplaceCard at 1, a card
 	// that runs out of funds by habit is mended at once, and no renewal is declined for it. With
 	// Resume at 1, each pause or cancellation is taken back on the day that it's asked for.
+	//
+	// Downgrade is the wait between picks, and a pick of the plan that's already waiting comes to
+	// nothing. So if it picks from n entries of Plans, and k of them are the waiting plan, the next
+	// change takes Downgrade × n ÷ (n − k) days on average. With two plans, that's twice as long.
 	SignUp        int
 	ComeBack      int // signs up again after a subscription has ended
 	Upgrade       int // picks a dearer plan of the same length
-	Downgrade     int // picks any other plan
-	Pause         int
+	Downgrade     int // picks a plan that's neither their present one nor an upgrade
+	Pause         int // asks for a pause, unless a pause or a cancellation is already waiting
 	Cancel        int
 	Resume        int
 	RunOutOfFunds int
