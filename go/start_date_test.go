@@ -1,6 +1,7 @@
 package testclock
 
 import (
+	"strings"
 	"testing"
 	"time"
 )
@@ -50,4 +51,21 @@ func TestABadStartDateLeavesTheClockAsItWas(t *testing.T) {
 		expectError(t, errorOf(signUpFrom(day(4, 5).AddDate(years, 0, 0))), ErrInvalid, "Year")
 	}
 	expect(t, must(signUpFrom(day(4, 5))).Invoices[0].Number, 2)
+}
+
+func TestAFreePlansDaysAreSaidToBeBilledAndNotPaid(t *testing.T) {
+	clock := newClock(t, day(3, 5))
+	ann := must(clock.AddCustomer())
+	must(clock.Act(ann, Action{Kind: SignUp, Plan: Plan{Name: "free", Months: 1}}))
+	must(clock.Act(ann, Action{Kind: Cancel}))
+	must(clock.AdvanceTo(day(4, 10)))
+
+	_, err := clock.Act(ann, Action{Kind: SignUp, Plan: basic, StartDate: day(4, 4)})
+	expectError(t, err, ErrRefused, "already been billed")
+	expect(t, strings.Contains(err.Error(), "paid"), false)
+
+	report := must(clock.Act(ann, Action{Kind: SignUp, Plan: basic, StartDate: day(4, 5)}))
+	expect(t, report.Invoices, []Invoice{
+		{Cause: report.Events[0], Number: 2, Charge: Line{"basic", day(4, 5), day(5, 5), 1000}, Total: 1000},
+	})
 }
