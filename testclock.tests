@@ -1,6 +1,6 @@
 import crc
 import time { Date }
-import ./auditor { expect_rules_hold, last_day_billed }
+import ./auditor { expect_rules_hold, is_true_reason, last_day_billed }
 import ./calendar { Cents }
 import ./events { CardChange }
 import ./helpers { basic, date, describe, premium, standard, week_of_grace, with_trial, yearly }
@@ -451,6 +451,37 @@ test "a start date is refused for a customer's past only if a day would be bille
       expect tried.act(0, :sign_up(yearly, start)) fails :refused(:start_already_paid)
     } else {
       expect tried.act(0, :sign_up(yearly, start))[0].billing.issued?.charge.days.from == start
+    }
+  }
+}
+
+test "a refusal's reason is true of the customer, whatever their plans cost" (
+  switch_at_once: Bool,
+  has_trial: Bool,
+  moves: List<Move>,
+) {
+  var clock = TestClock(date("2027-12-31"), Policy { ..week_of_grace, switch_at_once }, 0)
+  var history = clock.play(has_trial, moves)
+  clock.expect_true_reasons(history)
+
+  // Only a customer who has left gets a reason that's about a start date.
+  history += clock.act(0, :cancel) catch :refused(_) { List<Event>() }
+  history += clock.advance_to(days_after(clock.today, 70))
+  clock.expect_true_reasons(history)
+}
+
+// Tries each kind of action on a copy of the clock, whose one customer has this history.
+fn TestClock.expect_true_reasons(self, history: [Event]) {
+  var actions: List<Action> = [:change_plan(basic), :pause(1), :cancel, :resume]
+  for days in [-400, -150, -60, -20, 0, 1] {
+    actions.push(:sign_up(yearly, days_after(@today, days)))
+  }
+
+  for action in actions {
+    var tried = copy self
+    _ = tried.act(0, action) catch error {
+      expect is_true_reason(explain(error), action, history, @today)
+      continue
     }
   }
 }
