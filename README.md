@@ -138,8 +138,9 @@ report, err := clock.Act(customer, testclock.Action{Kind: testclock.SignUp, Plan
   subscription, so there's none later either.
 - **It's refused** (`ErrRefused`) if the start date is after today, or so early that the first period
   wouldn't include today, or if the customer has a subscription.
-- **A returning customer** is also refused if the start date is before the end of the time that they
-  last paid for, since those days would be billed twice. The day that it ended is allowed.
+- **A returning customer** is also refused if any day from the start date on stands billed, since it
+  would be billed twice. Free plans count, because an invoice for nothing still bills its days. The day
+  on which the billed time ended is allowed.
 
 [NOTES.md](NOTES.md) has the finer points of all these rules.
 
@@ -202,8 +203,9 @@ The rest is only tested:
   customer years, with `SwitchAtOnce` on and off.
 - **By examples alone:** which other changes to a card are accepted, that an action that would change
   nothing is refused, and that the largest price fits in a balance.
-- **Start dates:** which reason a refusal gives, and that a returning customer is refused for paid
-  time only if a day would really be billed twice. The example's billing system has no start dates.
+- **Refusals:** which reason is given, and that its words are true of the customer.
+- **Start dates:** that a returning customer is refused for billed time only if a day would really be
+  billed twice. The example's billing system has no start dates.
 - **Seeds and habits:** that customers do only what a script or their habits call for, that a seed
   gives the same history however the clock is stepped, that customers differ and don't affect one
   another, and how waits, plans, pauses and card lives are spread. The choices that a few seeds give

@@ -235,7 +235,7 @@ fn expect_access_is_rightful(history: [Event], policy: Policy, today: Date) {
 // Whether the history bears out the words with which an action was refused. Any new wording has to
 // be added here, with what would make it true.
 pub fn is_true_reason(reason: Str, action: Action, history: [Event], today: Date) -> Bool {
-  var is_watching = false, wants_pause = false, owed: Invoice? = none, paid: Line? = none
+  var is_watching = false, wants_pause = false, owed: Invoice? = none
   for event in history {
     if event.access is some(change) { is_watching = change.to is not none }
     if event.cause is :action(:pause(_)) { wants_pause = true }
@@ -246,10 +246,7 @@ pub fn is_true_reason(reason: Str, action: Action, history: [Event], today: Date
     if event.cause is :timer(:pause_end) { wants_pause = false }
     if event.billing.issued is some(invoice) { owed = invoice }
     if event.billing.voided is not none { owed = none }
-    if owed is some(invoice) and settles(event, invoice) {
-      paid = invoice.charge
-      owed = none
-    }
+    if owed is some(invoice) and settles(event, invoice) { owed = none }
   }
 
   is_paused = wants_pause and not is_watching
@@ -258,15 +255,13 @@ pub fn is_true_reason(reason: Str, action: Action, history: [Event], today: Date
     "the start date is after today" => action is :sign_up(_, some(start)) and start > today
     "the first period from that start date is already over" =>
       action is :sign_up(plan, some(start)) and months_after(start, plan.months) <= today
-    "the customer has already paid for days from that start date on" => action
-        is :sign_up(_, some(start))
-      and paid is some(charge)
-      and start < charge.days.until
-      and charge.cents > 0
+    "days from that start date on have already been billed" => action is :sign_up(_, some(start))
+      and last_day_billed(history) is some(last)
+      and start <= last
     "the customer has no subscription" => not is_watching and not is_paused
     "the customer has an unpaid invoice" => owed is not none
     "a trial can't be paused" =>
-      action is :pause(_) and is_watching and paid is none and owed is none
+      action is :pause(_) and is_watching and last_day_billed(history) is none
     "the subscription is already paused" => is_paused
     // It's proved that a subscription's changes are never refused if they're allowed and would do
     // something.

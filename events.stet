@@ -76,16 +76,16 @@ pub data Event {
 }
 
 // Why an action makes no sense for a customer just now.
-pub table Refusal    | message: Str {
-  already_subscribed | "the customer already has a subscription"
-  start_in_future    | "the start date is after today"
-  start_too_early    | "the first period from that start date is already over"
-  start_already_paid | "the customer has already paid for days from that start date on"
-  not_subscribed     | "the customer has no subscription"
-  payment_overdue    | "the customer has an unpaid invoice"
-  in_trial           | "a trial can't be paused"
-  already_paused     | "the subscription is already paused"
-  nothing_to_change  | "that would change nothing"
+pub table Refusal      | message: Str {
+  already_subscribed   | "the customer already has a subscription"
+  start_in_future      | "the start date is after today"
+  start_too_early      | "the first period from that start date is already over"
+  start_already_billed | "days from that start date on have already been billed"
+  not_subscribed       | "the customer has no subscription"
+  payment_overdue      | "the customer has an unpaid invoice"
+  in_trial             | "a trial can't be paused"
+  already_paused       | "the subscription is already paused"
+  nothing_to_change    | "that would change nothing"
 }
 
 Refusal is Shown {

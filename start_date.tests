@@ -139,10 +139,10 @@ fn gone_for_five_days(plan: Plan = basic) -> Story {
 
 test "a start date can't reach back into paid time, but can be the day that it ended" {
   var story = gone_for_five_days(each(basic, Plan { name: "free", cents: 0 }))
-  expect story.does(sign_up_from("2027-04-04", basic)) fails :refused(:start_already_paid)
+  expect story.does(sign_up_from("2027-04-04", basic)) fails :refused(:start_already_billed)
 
   // This year would take in all of the paid time, though its first day wasn't billed.
-  expect story.does(sign_up_from("2027-03-01", annual)) fails :refused(:start_already_paid)
+  expect story.does(sign_up_from("2027-03-01", annual)) fails :refused(:start_already_billed)
   expect story.does(sign_up_from("2027-04-05", basic))[0]
     .contains("#2 basic 2027-04-05..2027-05-05 1000, paid 1000,")
 }
@@ -151,7 +151,7 @@ test "a bad card isn't tried for days that are paid, and a void invoice doesn't 
   var story = gone_for_five_days()
   _ = story.does(:card(:expire))
   expect story.does(sign_up_from("2027-04-08", basic))[0].contains("declined 1000, void #2")
-  expect story.does(sign_up_from("2027-04-04", basic)) fails :refused(:start_already_paid)
+  expect story.does(sign_up_from("2027-04-04", basic)) fails :refused(:start_already_billed)
   _ = story.does(:card(:replace))
   expect story.does(sign_up_from("2027-04-05", basic))[0].contains("paid 1000,")
 }
@@ -159,7 +159,7 @@ test "a bad card isn't tried for days that are paid, and a void invoice doesn't 
 test "a start date can reach back over days that were credited" {
   var story = left_with_a_balance()
   _ = story.waits_until("2027-04-10")
-  expect story.does(sign_up_from("2027-03-30", basic)) fails :refused(:start_already_paid)
+  expect story.does(sign_up_from("2027-03-30", basic)) fails :refused(:start_already_billed)
   expect story.does(sign_up_from("2027-03-31", basic))[0].contains("2027-03-31..2027-04-30 1000,")
 }
 
@@ -170,12 +170,12 @@ test "a start date can reach back over a grace period, unless its invoice was pa
   _ = lapsed.does_on("2027-04-02", :cancel)
   var settled = copy lapsed
   _ = lapsed.does_on("2027-04-10", :card(:replace))
-  expect lapsed.does(sign_up_from("2027-03-31", basic)) fails :refused(:start_already_paid)
+  expect lapsed.does(sign_up_from("2027-03-31", basic)) fails :refused(:start_already_billed)
   expect lapsed.does(sign_up_from("2027-04-01", basic))[0].contains("2027-04-01..2027-05-01 1000,")
 
   _ = settled.does(:card(:replace))
   expect settled.does_on("2027-05-05", sign_up_from("2027-04-30", basic)) fails :refused(
-    :start_already_paid
+    :start_already_billed
   )
 }
 

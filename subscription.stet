@@ -124,7 +124,7 @@ fn Subscription.sign_up(self, plan: Plan, start: Date?, facts: Facts) -> Step {
   if not term.period.has(facts.today) { fail Refusal.start_too_early }
 
   // The whole period is charged, so it can't reach back into an earlier subscription's paid time.
-  if facts.paid_until is some(until) and first_day < until { fail Refusal.start_already_paid }
+  if facts.paid_until is some(until) and first_day < until { fail Refusal.start_already_billed }
   pay_now(invoice_for(term, first_day, facts), term, facts, if_declined: self)
 }
 

@@ -448,7 +448,7 @@ test "a start date is refused for a customer's past only if a day would be bille
   for start in days_after(clock.today, -150).through(clock.today) {
     var tried = copy clock
     if last_billed is some(last) and start <= last {
-      expect tried.act(0, :sign_up(yearly, start)) fails :refused(:start_already_paid)
+      expect tried.act(0, :sign_up(yearly, start)) fails :refused(:start_already_billed)
     } else {
       expect tried.act(0, :sign_up(yearly, start))[0].billing.issued?.charge.days.from == start
     }

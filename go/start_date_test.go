@@ -46,7 +46,7 @@ func TestABadStartDateLeavesTheClockAsItWas(t *testing.T) {
 
 	expectError(t, errorOf(signUpFrom(day(4, 11))), ErrRefused, "after today")
 	expectError(t, errorOf(signUpFrom(day(3, 10))), ErrRefused, "already over")
-	expectError(t, errorOf(signUpFrom(day(4, 4))), ErrRefused, "already paid")
+	expectError(t, errorOf(signUpFrom(day(4, 4))), ErrRefused, "already been billed")
 	for _, years := range []int{-2028, 7973} {
 		expectError(t, errorOf(signUpFrom(day(4, 5).AddDate(years, 0, 0))), ErrInvalid, "Year")
 	}

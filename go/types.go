@@ -91,8 +91,9 @@ type Action struct {
 	Months int  // for Pause
 
 	// A SignUp with a StartDate has no trial, and is charged today for the whole period that began on
-	// that date. It's refused unless that period includes today, and no day that's already paid for.
-	// The zero Time means no start date, and any other time on January 1 of the year 1 is invalid.
+	// that date. It's refused unless that period includes today, and no day that has already been
+	// billed, even on a free plan. The zero Time means no start date, and any other time on January 1
+	// of the year 1 is invalid.
 	StartDate time.Time
 }
 
