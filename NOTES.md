@@ -1,10 +1,7 @@
 # Notes
 
 ## Open questions
-1. What should happen when a returning customer gives a start date before the end of the time that
-   they last paid for? Say that they paid up to April 5, and on April 10 sign up from April 3. Charging
-   the whole period would bill April 3 and 4 twice, against rule 1, so for now the sign-up is refused,
-   and is accepted from April 5 on. It could instead credit those days, or begin on April 5.
+None.
 
 ## Rules that must always hold
 1. No day of service is billed twice.
@@ -29,8 +26,9 @@
 - Billing begins when a trial ends, so that's the billing day. A 14-day trial from January 17 bills on
   the 31st, and one from January 31 bills on the 14th.
 - A start date may reach back over days of a trial, a pause or a void invoice, and over days that were
-  credited, since none of those stands billed. It may not reach back over any that do, even on a free
-  plan. That's refused before the card is tried, so a bad card leaves no void invoice.
+  credited, since none of those stands billed. They're charged like any others, even a trial's. One
+  that reaches into days that stand billed is refused before the card is tried, so a bad card leaves no
+  void invoice.
 - The days from a start date up to the sign-up are charged, though they couldn't be watched. A later
   change of plan counts them among the days that were paid for, and never credits them.
 - A credit is a share of the cents paid, and not of the plan's price. A customer who was charged 666
@@ -54,7 +52,7 @@
   the subscription at once.
 - Paying an overdue invoice ends its grace period, even after canceling. Any periods that began
   meanwhile are billed then, unless the customer has canceled. In that case access ends that day, and
-  those periods are never billed.
+  no renewal bills those periods.
 - A customer with an unpaid invoice can't change plan or pause. They can cancel, which stops neither
   the retries nor the grace period.
 - Money that arrives on a card is only noticed at the next attempt.

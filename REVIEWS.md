@@ -1,4 +1,5 @@
 # Reviews
+The owner has since settled every case below. README.md and NOTES.md say what holds today.
 
 ## 2027-01-07, at 734f31f
 **No bug was found.**
