@@ -1,5 +1,5 @@
 import ./events { CardChange }
-import ./helpers { basic, date, describe, premium, standard, week_of_grace, with_trial, yearly }
+import ./helpers { basic, date, describe, free, premium, standard, taster, week_of_grace, yearly }
 import ./terms { Plan }
 
 fn opened(day: Str, policy: Policy = week_of_grace) -> Account {
@@ -60,7 +60,7 @@ test "a yearly plan begun on a leap day returns to it" {
 
 test "billing begins when a trial ends" {
   var account = opened("2027-01-17")
-  expect account.does(:sign_up(with_trial, none)) == ["2027-01-17 sign_up, watch taster"]
+  expect account.does(:sign_up(taster, none)) == ["2027-01-17 sign_up, watch taster"]
   expect account.waits_until("2027-02-28") == [
     "2027-01-31 trial_end, #1 taster 2027-01-31..2027-02-28 1200, paid 1200",
     "2027-02-28 period_end, #2 taster 2027-02-28..2027-03-31 1200, paid 1200",
@@ -68,10 +68,10 @@ test "billing begins when a trial ends" {
 }
 
 test "a canceled trial runs to its end, and there's no second one" {
-  var account = signed_up("2027-01-01", with_trial)
+  var account = signed_up("2027-01-01", taster)
   expect account.does(:cancel) == ["2027-01-01 cancel"]
   expect account.waits_until("2027-03-01") == ["2027-01-15 trial_end, watch nothing"]
-  expect account.does(:sign_up(with_trial, none))
+  expect account.does(:sign_up(taster, none))
     == ["2027-03-01 sign_up, #1 taster 2027-03-01..2027-04-01 1200, paid 1200, watch taster"]
 }
 
@@ -82,7 +82,7 @@ test "a customer who cancels keeps the time that they paid for" {
 }
 
 test "a cancellation can be taken back" {
-  var account = signed_up("2027-01-10", each(basic, with_trial))
+  var account = signed_up("2027-01-10", each(basic, taster))
   var loyal = copy account
   _ = account.does(:cancel)
   _ = account.does(:resume)
@@ -92,7 +92,7 @@ test "a cancellation can be taken back" {
 test "an action that makes no sense is refused" {
   var account = opened("2027-01-01")
   expect account.does(each(Action.cancel, :resume)) fails :not_subscribed
-  _ = account.does(:sign_up(each(basic, with_trial), none))
+  _ = account.does(:sign_up(each(basic, taster), none))
   expect account.does(:sign_up(basic, none)) fails :already_subscribed
   expect account.does(:resume) fails :nothing_to_change
   _ = account.does(:cancel)
@@ -161,7 +161,7 @@ test "a sign-up that's declined gives no access" {
 }
 
 test "a free plan needs no card" {
-  var account = signed_up("2027-01-01", Plan { name: "free", cents: 0 })
+  var account = signed_up("2027-01-01", free)
   _ = account.does(:card(:expire))
   expect account.waits_until("2027-02-01")
     == ["2027-02-01 period_end, #2 free 2027-02-01..2027-03-01 0"]
@@ -177,15 +177,15 @@ test "an upgrade credits the days that it charges again" {
 
   _ = account.waits_until("2027-04-30")
   expect account.does(:change_plan(premium)) == [
-    "2027-04-30 change_plan, #3 premium 2027-04-30..2027-05-01 73, "
-      + "credit standard 2027-04-30..2027-05-01 50, paid 23, watch premium",
+    "2027-04-30 change_plan, #3 premium 2027-04-30..2027-05-01 66, "
+      + "credit standard 2027-04-30..2027-05-01 50, paid 16, watch premium",
   ]
   expect account.waits_until("2027-05-01")
-    == ["2027-05-01 period_end, #4 premium 2027-05-01..2027-06-01 2200, paid 2200"]
+    == ["2027-05-01 period_end, #4 premium 2027-05-01..2027-06-01 2000, paid 2000"]
 }
 
 test "a credit is a share of what was paid, and not of the plan's price" {
-  var account = signed_up("2027-04-01", Plan { name: "free", cents: 0 })
+  var account = signed_up("2027-04-01", free)
   _ = account.waits_until("2027-04-11")
   expect account.does(:change_plan(basic))[0].contains("basic 2027-04-11..2027-05-01 666,")
 
@@ -238,10 +238,10 @@ test "a later choice of plan replaces one that's waiting" {
 }
 
 test "changing plan in a trial is free, and doesn't move its end" {
-  var account = signed_up("2027-01-01", with_trial)
+  var account = signed_up("2027-01-01", taster)
   expect account.does(:change_plan(premium)) == ["2027-01-01 change_plan, watch premium"]
   expect account.waits_until("2027-01-15")
-    == ["2027-01-15 trial_end, #1 premium 2027-01-15..2027-02-15 2200, paid 2200"]
+    == ["2027-01-15 trial_end, #1 premium 2027-01-15..2027-02-15 2000, paid 2000"]
 }
 
 test "time that wasn't paid for earns no credit" {
@@ -287,13 +287,13 @@ test "a paused customer can change plan or leave, and pays nothing for it" {
   expect account.does(:change_plan(premium)) == ["2027-02-28 change_plan"]
   var leaver = copy account
   expect account.waits_until("2027-05-31")
-    == ["2027-05-31 pause_end, #2 premium 2027-05-31..2027-06-30 2200, paid 2200, watch premium"]
+    == ["2027-05-31 pause_end, #2 premium 2027-05-31..2027-06-30 2000, paid 2000, watch premium"]
   expect leaver.does(:cancel) == ["2027-02-28 cancel"]
   expect leaver.waits_until("2028-01-01") == []
 }
 
 test "only paid time can be followed by a pause" {
-  var trying = signed_up("2027-01-01", with_trial), late = overdue(), away = paused()
+  var trying = signed_up("2027-01-01", taster), late = overdue(), away = paused()
   expect trying.does(:pause(1)) fails :in_trial
   expect late.does(:pause(1)) fails :payment_overdue
   expect away.does(:pause(1)) fails :already_paused
@@ -316,7 +316,7 @@ test "of a pause and a cancellation that are waiting, the later request wins" {
 }
 
 test "a plan with the same name and other terms is another plan" {
-  var account = each(signed_up("2027-01-01", basic), signed_up("2027-01-01", with_trial), paused())
+  var account = each(signed_up("2027-01-01", basic), signed_up("2027-01-01", taster), paused())
   current = account.subscription.plan() else panic("they're all subscribed")
   expect account.does(:change_plan(current)) fails :nothing_to_change
   expect account.does(:change_plan(Plan { ..current, cents: 700 }))

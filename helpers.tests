@@ -1,14 +1,23 @@
+// The plans and policies that the tests share, and a way to write dates and events briefly.
+
 import time { Date }
 import ./events { Event, Line }
 import ./terms { Plan, Policy }
 
+// Each plan's constant has the name that its invoices show.
+pub const free = Plan { name: "free", cents: 0 }
 pub const basic = Plan { name: "basic", cents: 1000 }
 pub const standard = Plan { name: "standard", cents: 1500 }
-pub const premium = Plan { name: "premium", cents: 2200 }
-pub const with_trial = Plan { name: "taster", cents: 1200, trial_days: 14 }
+pub const premium = Plan { name: "premium", cents: 2000 }
+pub const starter = Plan { name: "starter", cents: 500, trial_days: 14 }
+pub const taster = Plan { name: "taster", cents: 1200, trial_days: 14 }
+pub const annual = Plan { name: "annual", cents: 9000, months: 12 }
 pub const yearly = Plan { name: "yearly", cents: 10_000, months: 12 }
+pub const deluxe = Plan { name: "deluxe", cents: 24_000, months: 12 }
+pub const century = Plan { name: "century", cents: Int.max_value(), months: 1200 }
 
 pub const week_of_grace = Policy { grace_days: 7, retry_days: [3, 7] }
+pub const at_once = Policy { ..week_of_grace, switch_at_once: true }
 
 pub fn date(text: Str) -> Date { Date.parse(text) else panic("{text} isn't a date") }
 

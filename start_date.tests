@@ -1,15 +1,9 @@
 // Cases for a sign-up that gives a start date.
 
 import ./events { Action }
-import ./helpers { basic, date, week_of_grace }
+import ./helpers { annual, at_once, basic, date, free, premium, starter, week_of_grace }
 import ./story { Story }
-import ./terms { Plan, Policy }
-
-const premium = Plan { name: "premium", cents: 2000 }
-const annual = Plan { name: "annual", cents: 9000, months: 12 }
-const starter = Plan { name: "starter", cents: 500, trial_days: 14 }
-
-const at_once = Policy { ..week_of_grace, switch_at_once: true }
+import ./terms { Plan }
 
 fn new_customer(day: Str) -> Story { Story(day, week_of_grace) }
 
@@ -138,7 +132,7 @@ fn gone_for_five_days(plan: Plan = basic) -> Story {
 }
 
 test "a start date can't reach back into paid time, but can be the day that it ended" {
-  var story = gone_for_five_days(each(basic, Plan { name: "free", cents: 0 }))
+  var story = gone_for_five_days(each(basic, free))
   expect story.does(sign_up_from("2027-04-04", basic)) fails :refused(:start_already_billed)
 
   // This year would take in all of the paid time, though its first day wasn't billed.

@@ -1,15 +1,9 @@
 // Cases for a clock that switches plans at once. The auditor checks each history as it grows.
 
 import ./habits { Habits }
-import ./helpers { basic, week_of_grace, with_trial }
+import ./helpers { annual, at_once, basic, deluxe, free, premium, taster, week_of_grace }
 import ./story { Story }
 import ./terms { Plan, Policy }
-
-const premium = Plan { name: "premium", cents: 2000 }
-const annual = Plan { name: "annual", cents: 9000, months: 12 }
-const deluxe = Plan { name: "deluxe", cents: 24_000, months: 12 }
-
-const at_once = Policy { ..week_of_grace, switch_at_once: true }
 
 fn signed_up(day: Str, plan: Plan, policy: Policy = at_once, habits: Habits = Habits {}) -> Story {
   var story = Story(day, policy, habits)
@@ -180,7 +174,7 @@ test "the present plan is refused, and so is any while an invoice is overdue" {
 }
 
 test "a change during a trial or a pause is still free" {
-  var trying = signed_up("2027-04-01", with_trial), away = downgraded()
+  var trying = signed_up("2027-04-01", taster), away = downgraded()
   expect trying.does(:change_plan(annual)) == ["2027-04-01 change_plan, watch annual"]
   _ = away.does(:pause(1))
   expect away.does_on("2027-05-10", :change_plan(annual)) == ["2027-05-10 change_plan"]
@@ -225,8 +219,7 @@ test "the largest price can go to the balance and back, again and again" {
   dearest = Plan { name: "dearest", cents: most }
   var story = signed_up("2027-04-01", dearest)
   for _ in 0..3 {
-    expect story.does(:change_plan(Plan { name: "free", cents: 0 }))[0]
-      .contains("adds {most}, balance 0 to {most},")
+    expect story.does(:change_plan(free))[0].contains("adds {most}, balance 0 to {most},")
     expect story.does(:change_plan(dearest))[0].contains("takes {most}, balance {most} to 0,")
   }
 }

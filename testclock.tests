@@ -3,12 +3,14 @@ import time { Date }
 import ./auditor { expect_rules_hold, is_true_reason, last_day_billed }
 import ./calendar { Cents }
 import ./events { CardChange }
-import ./helpers { basic, date, describe, premium, standard, week_of_grace, with_trial, yearly }
+import ./helpers {
+  basic, century, date, describe, free, premium, standard, taster, week_of_grace, yearly,
+}
 import ./terms { Plan }
 
 test "events come by date, and then by customer" {
   var clock = TestClock(date("2027-01-01"), week_of_grace, 0)
-  for plan in [basic, with_trial, basic] {
+  for plan in [basic, taster, basic] {
     _ = clock.act(clock.add_customers(1, Habits {}), :sign_up(plan, none))
   }
 
@@ -32,13 +34,11 @@ test "a switch to the longest period fits on the clock's last day" {
   var clock = TestClock(date("9899-12-31"), Policy { switch_at_once: true }, 0)
   ann = clock.add_customers(1, Habits {})
   _ = clock.act(ann, :sign_up(basic, none))
-  century = Plan { name: "century", cents: Int.max_value(), months: 1200 }
   expect describe(clock.act(ann, :change_plan(century))[0]).contains("9899-12-31..9999-12-31")
 }
 
 test "the longest period fits on the clock's last day" {
   var clock = TestClock(date("9899-12-31"), week_of_grace, 0)
-  century = Plan { name: "century", cents: Int.max_value(), months: 1200 }
   expect describe(clock.act(clock.add_customers(1, Habits {}), :sign_up(century, none))[0])
     .contains("9899-12-31..9999-12-31")
 }
@@ -46,7 +46,6 @@ test "the longest period fits on the clock's last day" {
 test "a start date can be as long ago as the longest period allows" {
   var clock = TestClock(date("9899-12-31"), week_of_grace, 0)
   ann = clock.add_customers(1, Habits {})
-  century = Plan { name: "century", cents: Int.max_value(), months: 1200 }
   expect clock.act(ann, :sign_up(century, date("9799-12-31"))) fails :refused(:start_too_early)
   expect describe(clock.act(ann, :sign_up(century, date("9800-01-01")))[0])
     .contains("9800-01-01..9900-01-01 {century.cents},")
@@ -80,7 +79,7 @@ test "a subscription with a start date renews as one that was bought on that dat
 fn days_after(day: Date, days: Int) -> Date { day.plus_days(days) else panic("it's in range") }
 
 const restless = Habits {
-  plans: [basic, standard, premium, with_trial, yearly],
+  plans: [basic, standard, premium, taster, yearly],
   sign_up: 10,
   come_back: 20,
   upgrade: 30,
@@ -123,10 +122,16 @@ test "a customer's history depends on the seed, and not on other customers" {
   expect reseeded.run_a_year() != history
 }
 
+// The checksums below cover prices, and were saved with a premium plan of 2,200.
+const saved_habits = Habits {
+  ..restless,
+  plans: [basic, standard, Plan { ..premium, cents: 2200 }, taster, yearly],
+}
+
 // Users keep seeds in their tests, so a change to what's drawn, or in which order, breaks them. If
 // this test or the next one fails, mend the code, unless you mean to change every saved seed.
 test "a saved seed gives the history that it always has" {
-  var clock = populated(2, restless, 2027)
+  var clock = populated(2, saved_habits, 2027)
   expect clock.advance_to(date("2027-04-01")).filter_map(describe_choice) == [
     "2027-01-01 1 sign_up standard",
     "2027-01-06 0 sign_up premium",
@@ -153,7 +158,7 @@ test "a saved seed gives the history that it always has" {
 
 // Returns how many choices 100 customers make in a year, and a checksum of them.
 fn sum_up_choices(seed: Int) -> Text {
-  var clock = populated(100, restless, seed)
+  var clock = populated(100, saved_habits, seed)
   choices = clock.run_a_year().filter_map(describe_choice)
   "{choices.size} {crc.crc32(0, choices.join("\n"))}"
 }
@@ -165,7 +170,7 @@ test sum_up_choices {
 
 // The same for whole events, with all that they were billed.
 fn sum_up_history(seed: Int) -> Text {
-  var clock = populated(100, restless, seed)
+  var clock = populated(100, saved_habits, seed)
   lines = clock.run_a_year().map(event => "{event.customer} {describe(event)}")
   "{lines.size} {crc.crc32(0, lines.join("\n"))}"
 }
@@ -367,9 +372,8 @@ test "the rules hold from the end of a month, through a leap year, under odd pol
     Policy { grace_days: 100, retry_days: [31, 70, 100] },
   )
   policy = Policy { ..grace, switch_at_once: each(false, true) }
-  free = Plan { name: "free", cents: 0 }
   quarterly = Plan { name: "quarterly", cents: 2500, months: 3 }
-  plans = [free, basic, standard, premium, with_trial, quarterly, Plan { ..quarterly, cents: 2999 }]
+  plans = [free, basic, standard, premium, taster, quarterly, Plan { ..quarterly, cents: 2999 }]
   var clock = TestClock(date("2027-12-29"), policy, policy.grace_days)
   _ = clock.add_customers(30, Habits { ..restless, plans, sign_up: 2, upgrade: 10, top_up: 40 })
   clock.audit_until(date("2029-04-01"))
@@ -399,7 +403,7 @@ type Move =
 // Adds a customer who signs up and makes these moves, and returns their history.
 fn TestClock.play(edit self, has_trial: Bool, moves: [Move]) -> List<Event> {
   ann = @add_customers(1, Habits {})
-  var history = @act(ann, :sign_up(if has_trial { with_trial } else { basic }, none))
+  var history = @act(ann, :sign_up(if has_trial { taster } else { basic }, none))
   for move in moves {
     action: Action = match move {
       :wait(days) => {
