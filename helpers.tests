@@ -50,6 +50,9 @@ pub fn describe(event: Event) -> Text {
   parts.join(", ")
 }
 
+// Returns the date with which each of `describe`'s lines begins.
+pub fn dates_of(lines: [Text]) -> List<Str> { lines.map(line => line[..10]) }
+
 fn describe_line(line: Line) -> Text {
   "{line.plan} {line.days.from}..{line.days.until} {line.cents}"
 }

@@ -1,18 +1,14 @@
 // Cases for a sign-up that gives a start date.
 
 import ./events { Action }
-import ./helpers { annual, at_once, basic, date, free, premium, starter, week_of_grace }
-import ./story { Story }
+import ./helpers { annual, at_once, basic, date, dates_of, free, premium, starter }
+import ./story { Story, signed_up }
 import ./terms { Plan }
-
-fn new_customer(day: Str) -> Story { Story(day, week_of_grace) }
 
 fn sign_up_from(start: Str, plan: Plan) -> Action { :sign_up(plan, date(start)) }
 
-fn dates_of(lines: [Text]) -> List<Str> { lines.map(line => line[..10]) }
-
 test "the first period begins on the start date, even one before the clock's" {
-  var story = new_customer("2027-04-10")
+  var story = Story("2027-04-10")
   expect story.does(sign_up_from("2027-04-03", basic)) == [
     "2027-04-10 sign_up from 2027-04-03, #1 basic 2027-04-03..2027-05-03 1000, paid 1000, "
       + "watch basic",
@@ -24,20 +20,20 @@ test "the first period begins on the start date, even one before the clock's" {
 }
 
 test "a start on the thirty-first returns to it after a shorter month" {
-  var story = new_customer("2027-02-05")
+  var story = Story("2027-02-05")
   expect story.does(sign_up_from("2027-01-31", basic))[0]
     .contains("#1 basic 2027-01-31..2027-02-28 1000, paid 1000,")
   expect dates_of(story.waits_until("2027-04-30")) == ["2027-02-28", "2027-03-31", "2027-04-30"]
 }
 
 test "a start on the last day of February stays on the twenty-eighth" {
-  var story = new_customer("2027-03-02")
+  var story = Story("2027-03-02")
   _ = story.does(sign_up_from("2027-02-28", basic))
   expect dates_of(story.waits_until("2027-04-30")) == ["2027-03-28", "2027-04-28"]
 }
 
 test "the first period has to include today" {
-  var story = new_customer("2027-04-10"), other = new_customer("2027-04-10")
+  var story = Story("2027-04-10"), other = Story("2027-04-10")
   expect story.does(sign_up_from("2027-04-11", basic)) fails :refused(:start_in_future)
   expect story.does(sign_up_from("2027-03-10", basic)) fails :refused(:start_too_early)
   expect story.does(sign_up_from("2027-03-11", basic))[0]
@@ -49,27 +45,26 @@ test "the first period has to include today" {
 }
 
 test "a first period that a short month ends early doesn't include that month's last day" {
-  var story = new_customer("2027-02-28")
+  var story = Story("2027-02-28")
   start = each("2027-01-28", "2027-01-29", "2027-01-31")
   expect story.does(sign_up_from(start, basic)) fails :refused(:start_too_early)
 }
 
 test "a start date at either end of the calendar is refused, and the trial is kept" {
-  var story = new_customer("2027-04-10")
+  var story = Story("2027-04-10")
   expect story.does(sign_up_from("9999-12-31", starter)) fails :refused(:start_in_future)
   expect story.does(sign_up_from("0000-01-01", starter)) fails :refused(:start_too_early)
   expect story.does(:sign_up(starter, none)) == ["2027-04-10 sign_up, watch starter"]
 }
 
 test "a customer who has a subscription is refused for that, whatever the start date" {
-  var story = new_customer("2027-04-10")
-  _ = story.does(:sign_up(each(basic, starter), none))
+  var story = signed_up("2027-04-10", each(basic, starter))
   start = each("2027-03-10", "2027-04-10", "2027-04-11")
   expect story.does(sign_up_from(start, premium)) fails :refused(:already_subscribed)
 }
 
 test "an upgrade is prorated over the whole first period" {
-  var story = new_customer("2027-04-10")
+  var story = Story("2027-04-10")
   _ = story.does(sign_up_from("2027-04-03", basic))
   expect story.does_on("2027-04-18", :change_plan(premium)) == [
     "2027-04-18 change_plan, #2 premium 2027-04-18..2027-05-03 1000, "
@@ -78,7 +73,7 @@ test "an upgrade is prorated over the whole first period" {
 }
 
 test "even today's date means no trial, then or later" {
-  var story = new_customer("2027-04-10")
+  var story = Story("2027-04-10")
   expect story.does(sign_up_from("2027-04-10", starter)) == [
     "2027-04-10 sign_up from 2027-04-10, #1 starter 2027-04-10..2027-05-10 500, paid 500, "
       + "watch starter",
@@ -89,7 +84,7 @@ test "even today's date means no trial, then or later" {
 }
 
 test "one that's declined is void, and doesn't use up the trial" {
-  var story = new_customer("2027-04-10")
+  var story = Story("2027-04-10")
   _ = story.does(:card(:expire))
   expect story.does(sign_up_from("2027-04-03", starter)) == [
     "2027-04-10 sign_up from 2027-04-03, #1 starter 2027-04-03..2027-05-03 500, declined 500, "
@@ -103,8 +98,7 @@ test "one that's declined is void, and doesn't use up the trial" {
 
 // Their balance is 6,709, and their paid time ended today, on 2027-03-31.
 fn left_with_a_balance() -> Story {
-  var story = Story("2027-01-31", at_once)
-  _ = story.does(:sign_up(annual, none))
+  var story = signed_up("2027-01-31", annual, at_once)
   _ = story.does_on("2027-03-01", :cancel)
   expect story.does_on("2027-03-10", :change_plan(premium))[0].contains("balance 0 to 6709,")
   expect story.waits_until("2027-03-31") == ["2027-03-31 period_end, watch nothing"]
@@ -124,8 +118,7 @@ test "the balance pays as it does for any sign-up" {
 
 // They paid up to 2027-04-05 and left, and it's now 2027-04-10.
 fn gone_for_five_days(plan: Plan = basic) -> Story {
-  var story = new_customer("2027-03-05")
-  _ = story.does(:sign_up(plan, none))
+  var story = signed_up("2027-03-05", plan)
   _ = story.does(:cancel)
   _ = story.waits_until("2027-04-10")
   story
@@ -158,8 +151,7 @@ test "a start date can reach back over days that were credited" {
 }
 
 test "a start date can reach back over a grace period, unless its invoice was paid" {
-  var lapsed = new_customer("2027-03-01")
-  _ = lapsed.does(:sign_up(basic, none))
+  var lapsed = signed_up("2027-03-01", basic)
   _ = lapsed.does(:card(:expire))
   _ = lapsed.does_on("2027-04-02", :cancel)
   var settled = copy lapsed
@@ -174,7 +166,7 @@ test "a start date can reach back over a grace period, unless its invoice was pa
 }
 
 test "a start date can reach back over a trial or a pause" {
-  var story = new_customer("2027-03-01")
+  var story = Story("2027-03-01")
   if each(true, false) {
     _ = story.does_on("2027-03-25", :sign_up(starter, none))
     _ = story.does(:cancel)

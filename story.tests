@@ -4,15 +4,32 @@ import time { Date }
 import ./auditor { expect_rules_hold }
 import ./events { Action, Event }
 import ./habits { Habits }
-import ./helpers { date, describe }
-import ./terms { Policy }
+import ./helpers { date, describe, week_of_grace }
+import ./terms { Plan, Policy }
 import ./testclock { TestClock }
 
-pub type Story { clock: TestClock, policy: Policy, today: Date, history: List<Event> = [] }
+pub type Story {
+  clock: TestClock,
+  policy: Policy,
+  pub readonly today: Date,
+  pub readonly history: List<Event> = [],
+}
 
-pub fn Story.new(day: Str, policy: Policy, habits: Habits = Habits {}) -> Story {
+pub fn Story.new(day: Str, policy: Policy = week_of_grace, habits: Habits = Habits {}) -> Story {
   var story = Story { clock: TestClock(date(day), policy, 0), policy, today: date(day) }
   _ = story.clock.add_customers(1, habits)
+  story
+}
+
+// Begins a story whose customer has just signed up.
+pub fn signed_up(
+  day: Str,
+  plan: Plan,
+  policy: Policy = week_of_grace,
+  habits: Habits = Habits {},
+) -> Story {
+  var story = Story(day, policy, habits)
+  _ = story.does(:sign_up(plan, none))
   story
 }
 

@@ -2,14 +2,8 @@
 
 import ./habits { Habits }
 import ./helpers { annual, at_once, basic, deluxe, free, premium, taster, week_of_grace }
-import ./story { Story }
+import ./story { Story, signed_up }
 import ./terms { Plan, Policy }
-
-fn signed_up(day: Str, plan: Plan, policy: Policy = at_once, habits: Habits = Habits {}) -> Story {
-  var story = Story(day, policy, habits)
-  _ = story.does(:sign_up(plan, none))
-  story
-}
 
 // It's 2027-04-16, the balance is 500, and basic renews on 2027-05-01.
 fn downgraded(policy: Policy = at_once) -> Story {
@@ -19,7 +13,7 @@ fn downgraded(policy: Policy = at_once) -> Story {
 }
 
 test "a cheaper plan begins that day, and the leftover credit goes toward the renewal" {
-  var story = signed_up("2027-04-01", premium)
+  var story = signed_up("2027-04-01", premium, at_once)
   expect story.does_on("2027-04-16", :change_plan(basic)) == [
     "2027-04-16 change_plan, #2 basic 2027-04-16..2027-05-01 500, "
       + "credit premium 2027-04-16..2027-05-01 1000, adds 500, balance 0 to 500, watch basic",
@@ -38,7 +32,7 @@ test "without the setting, a cheaper plan still waits" {
 }
 
 test "a switch between yearly plans keeps the year" {
-  var story = signed_up("2027-01-31", deluxe)
+  var story = signed_up("2027-01-31", deluxe, at_once)
   expect story.does_on("2027-03-10", :change_plan(annual)) == [
     "2027-03-10 change_plan, #2 annual 2027-03-10..2028-01-31 8063, "
       + "credit deluxe 2027-03-10..2028-01-31 21501, adds 13438, balance 0 to 13438, watch annual",
@@ -50,7 +44,7 @@ test "a switch between yearly plans keeps the year" {
 }
 
 test "a longer plan gets a new period, from the latest monthly billing date" {
-  var story = signed_up("2027-01-31", basic)
+  var story = signed_up("2027-01-31", basic, at_once)
   expect story.does_on("2027-03-10", :change_plan(annual)) == [
     "2027-03-10 change_plan, #3 annual 2027-03-10..2028-02-29 8754, "
       + "credit basic 2027-03-10..2027-03-31 677, paid 8077, watch annual",
@@ -64,7 +58,7 @@ const annual_to_premium = "2027-03-10 change_plan, #2 premium 2027-03-10..2027-0
 
 // It's 2027-03-10, the balance is 6,709, and premium renews on 2027-03-31.
 fn gone_monthly() -> Story {
-  var story = signed_up("2027-01-31", annual)
+  var story = signed_up("2027-01-31", annual, at_once)
   expect story.does_on("2027-03-10", :change_plan(premium)) == [annual_to_premium]
   story
 }
@@ -124,7 +118,7 @@ test "a charge that the balance paid can be credited" {
 }
 
 test "a waiting cancellation takes effect when the new paid time ends, and pays nothing out" {
-  var story = signed_up("2027-01-31", annual)
+  var story = signed_up("2027-01-31", annual, at_once)
   _ = story.does_on("2027-03-01", :cancel)
   expect story.does_on("2027-03-10", :change_plan(premium)) == [annual_to_premium]
   expect story.waits_until("2028-03-31") == ["2027-03-31 period_end, watch nothing"]
@@ -135,7 +129,7 @@ test "a waiting cancellation takes effect when the new paid time ends, and pays 
 }
 
 test "a waiting pause begins when the new paid time ends" {
-  var story = signed_up("2027-01-31", annual)
+  var story = signed_up("2027-01-31", annual, at_once)
   _ = story.does(:pause(2))
   expect story.does_on("2027-03-10", :change_plan(premium)) == [annual_to_premium]
   expect story.waits_until("2027-05-31") == [
@@ -146,7 +140,7 @@ test "a waiting pause begins when the new paid time ends" {
 }
 
 test "a switch on a billing date gets a whole period, and switching back begins a new year" {
-  var story = signed_up("2027-01-31", annual)
+  var story = signed_up("2027-01-31", annual, at_once)
   expect story.does_on("2027-04-30", :change_plan(basic))[0]
     .contains("#2 basic 2027-04-30..2027-05-31 1000,")
   expect story.does(:change_plan(annual)) == [
@@ -157,7 +151,7 @@ test "a switch on a billing date gets a whole period, and switching back begins 
 }
 
 test "a switch by habit takes effect at once too" {
-  var story = signed_up("2027-04-01", premium, habits: Habits { plans: [basic], downgrade: 1 })
+  var story = signed_up("2027-04-01", premium, at_once, Habits { plans: [basic], downgrade: 1 })
   expect story.waits_until("2027-04-30") == [
     "2027-04-01 change_plan, #2 basic 2027-04-01..2027-05-01 1000, "
       + "credit premium 2027-04-01..2027-05-01 2000, adds 1000, balance 0 to 1000, watch basic",
@@ -174,7 +168,7 @@ test "the present plan is refused, and so is any while an invoice is overdue" {
 }
 
 test "a change during a trial or a pause is still free" {
-  var trying = signed_up("2027-04-01", taster), away = downgraded()
+  var trying = signed_up("2027-04-01", taster, at_once), away = downgraded()
   expect trying.does(:change_plan(annual)) == ["2027-04-01 change_plan, watch annual"]
   _ = away.does(:pause(1))
   expect away.does_on("2027-05-10", :change_plan(annual)) == ["2027-05-10 change_plan"]
@@ -217,7 +211,7 @@ test "with no grace period, a declined renewal leaves the balance as it was" {
 test "the largest price can go to the balance and back, again and again" {
   most = Int.max_value()
   dearest = Plan { name: "dearest", cents: most }
-  var story = signed_up("2027-04-01", dearest)
+  var story = signed_up("2027-04-01", dearest, at_once)
   for _ in 0..3 {
     expect story.does(:change_plan(free))[0].contains("adds {most}, balance 0 to {most},")
     expect story.does(:change_plan(dearest))[0].contains("takes {most}, balance {most} to 0,")
