@@ -2,7 +2,8 @@
 
 import ./events { CardChange }
 import ./helpers {
-  basic, date, dates_of, describe, free, premium, standard, taster, week_of_grace, yearly,
+  annual, basic, date, dates_of, describe, free, premium, standard, starter, taster, week_of_grace,
+  yearly,
 }
 import ./story { Story, signed_up }
 import ./terms { Plan }
@@ -55,6 +56,20 @@ test "a canceled trial runs to its end, and there's no second one" {
   expect story.waits_until("2027-03-01") == ["2027-01-15 trial_end, watch nothing"]
   expect story.does(:sign_up(taster, none))
     == ["2027-03-01 sign_up, #1 taster 2027-03-01..2027-04-01 1200, paid 1200, watch taster"]
+}
+
+test "a trial's first invoice gets a grace period, and a lapse earns no second trial" {
+  var story = signed_up("2027-01-17", starter)
+  _ = story.does(:card(:expire))
+  expect story.waits_until("2027-02-10") == [
+    "2027-01-31 trial_end, #1 starter 2027-01-31..2027-02-28 500, declined 500",
+    "2027-02-03 retry, declined 500",
+    "2027-02-07 retry, declined 500",
+    "2027-02-07 grace_end, void #1, watch nothing",
+  ]
+  expect story.does(:card(:replace)) == ["2027-02-10 replace"]
+  expect story.does(:sign_up(starter, none))
+    == ["2027-02-10 sign_up, #2 starter 2027-02-10..2027-03-10 500, paid 500, watch starter"]
 }
 
 test "a customer who cancels keeps the time that they paid for" {
@@ -122,6 +137,18 @@ test "canceling doesn't cut a grace period short, or stop its retries" {
   _ = story.does(:card(:top_up))
   expect story.waits_until("2027-06-01")
     == ["2027-02-04 retry, paid 1000", "2027-03-01 period_end, watch nothing"]
+}
+
+test "taking back a cancellation while overdue bills nothing, and doesn't try the card" {
+  var story = overdue()
+  expect story.does_on("2027-02-02", :cancel) == ["2027-02-02 cancel"]
+  expect story.does_on("2027-02-03", :resume) == ["2027-02-03 resume"]
+  expect story.does(:card(:top_up)) == ["2027-02-03 top_up"]
+  expect story.waits_until("2027-03-01") == [
+    "2027-02-04 retry, paid 1000",
+    "2027-03-01 period_end, #3 basic 2027-03-01..2027-04-01 1000, paid 1000",
+  ]
+  expect story.history.count(event => event.access is not none) == 1
 }
 
 test "periods that began during a long grace period are billed once the debt is paid" {
@@ -212,6 +239,19 @@ test "a downgrade, or a plan of another length, waits for the renewal" {
     == ["2027-03-31 period_end, #3 yearly 2027-03-31..2028-03-31 10000, paid 10000, watch yearly"]
 }
 
+test "an upgrade that's declined leaves the plan that was waiting" {
+  var story = signed_up("2027-04-01", basic)
+  expect story.does(:change_plan(annual)) == ["2027-04-01 change_plan"]
+  _ = story.does_on("2027-04-16", :card(:expire))
+  expect story.does(:change_plan(premium)) == [
+    "2027-04-16 change_plan, #2 premium 2027-04-16..2027-05-01 1000, "
+      + "credit basic 2027-04-16..2027-05-01 500, declined 500, void #2",
+  ]
+  _ = story.does(:card(:replace))
+  expect story.waits_until("2027-05-01")
+    == ["2027-05-01 period_end, #3 annual 2027-05-01..2028-05-01 9000, paid 9000, watch annual"]
+}
+
 test "a later choice of plan replaces one that's waiting" {
   var story = signed_up("2027-01-01", standard)
   expect story.does(:change_plan(standard)) fails :refused(:nothing_to_change)
@@ -243,6 +283,16 @@ test "a pause begins when the paid time runs out, and ends on the billing day" {
   ]
 }
 
+test "a plan that's waiting when a pause begins is billed when it ends" {
+  var story = signed_up("2027-01-31", premium)
+  _ = story.does(:change_plan(basic))
+  _ = story.does(:pause(1))
+  expect story.waits_until("2027-03-31") == [
+    "2027-02-28 period_end, watch nothing",
+    "2027-03-31 pause_end, #2 basic 2027-03-31..2027-04-30 1000, paid 1000, watch basic",
+  ]
+}
+
 test "resuming early is billed up to the next billing date" {
   var story = paused()
   _ = story.waits_until("2027-03-21")
@@ -256,6 +306,18 @@ test "resuming early is billed up to the next billing date" {
   ]
   expect story.waits_until("2027-03-31")
     == ["2027-03-31 period_end, #4 standard 2027-03-31..2027-04-30 1500, paid 1500"]
+}
+
+test "resuming a yearly plan early begins a year from the latest monthly billing date" {
+  var story = signed_up("2027-01-31", annual)
+  _ = story.does(:pause(3))
+  expect story.waits_until("2028-03-15") == ["2028-01-31 period_end, watch nothing"]
+
+  // That's 350 of the 365 days from 2028-02-29.
+  expect story.does(:resume)
+    == ["2028-03-15 resume, #2 annual 2028-03-15..2029-02-28 8630, paid 8630, watch annual"]
+  expect story.waits_until("2029-02-28")
+    == ["2029-02-28 period_end, #3 annual 2029-02-28..2030-02-28 9000, paid 9000"]
 }
 
 test "a bad card can't end a pause early, but gets a grace period when the pause ends" {
@@ -310,6 +372,16 @@ test "a plan with the same name and other terms is another plan" {
   expect story.does(:change_plan(current)) fails :refused(:nothing_to_change)
   expect story.does(:change_plan(Plan { ..current, cents: 700 })) == ["{story.today} change_plan"]
   expect story.waits_until("2027-05-31")[0].contains(" 700, paid 700")
+}
+
+test "an upgrade to a plan with the same name is billed, and lists no change of access" {
+  var story = signed_up("2027-04-01", basic)
+  expect story.does_on("2027-04-16", :change_plan(Plan { ..basic, cents: 2000 })) == [
+    "2027-04-16 change_plan, #2 basic 2027-04-16..2027-05-01 1000, "
+      + "credit basic 2027-04-16..2027-05-01 500, paid 500",
+  ]
+  expect story.waits_until("2027-05-01")
+    == ["2027-05-01 period_end, #3 basic 2027-05-01..2027-06-01 2000, paid 2000"]
 }
 
 test "a card can be replaced while it still works" {

@@ -3,7 +3,7 @@
 import ./events { Action }
 import ./helpers { annual, at_once, basic, date, dates_of, free, premium, starter }
 import ./story { Story, signed_up }
-import ./terms { Plan }
+import ./terms { Plan, Policy }
 
 fn sign_up_from(start: Str, plan: Plan) -> Action { :sign_up(plan, date(start)) }
 
@@ -163,6 +163,21 @@ test "a start date can reach back over a grace period, unless its invoice was pa
   expect settled.does_on("2027-05-05", sign_up_from("2027-04-30", basic)) fails :refused(
     :start_already_billed
   )
+}
+
+test "a debt that's paid late after canceling ends access, and only its own days stand billed" {
+  var story = signed_up("2027-01-01", basic, Policy { grace_days: 90 })
+  _ = story.does(:card(:expire))
+  expect story.waits_until("2027-02-02")
+    == ["2027-02-01 period_end, #2 basic 2027-02-01..2027-03-01 1000, declined 1000"]
+  _ = story.does(:cancel)
+  expect story.does_on("2027-03-20", :card(:replace))
+    == ["2027-03-20 replace, paid 1000", "2027-03-20 period_end, watch nothing"]
+  expect story.does(sign_up_from("2027-02-28", basic)) fails :refused(:start_already_billed)
+  expect story.does(sign_up_from("2027-03-01", basic)) == [
+    "2027-03-20 sign_up from 2027-03-01, #3 basic 2027-03-01..2027-04-01 1000, paid 1000, "
+      + "watch basic",
+  ]
 }
 
 test "a start date can reach back over a trial or a pause" {

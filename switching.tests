@@ -150,6 +150,18 @@ test "a switch on a billing date gets a whole period, and switching back begins 
   ]
 }
 
+test "a switch between two plans of one price can cost a cent" {
+  var story = signed_up("2027-04-01", free, at_once)
+  expect story.does_on("2027-04-11", :change_plan(basic)) == [
+    "2027-04-11 change_plan, #2 basic 2027-04-11..2027-05-01 666, "
+      + "credit free 2027-04-11..2027-05-01 0, paid 666, watch basic",
+  ]
+  expect story.does_on("2027-04-16", :change_plan(Plan { ..basic, name: "twin" })) == [
+    "2027-04-16 change_plan, #3 twin 2027-04-16..2027-05-01 500, "
+      + "credit basic 2027-04-16..2027-05-01 499, paid 1, watch twin",
+  ]
+}
+
 test "a switch by habit takes effect at once too" {
   var story = signed_up("2027-04-01", premium, at_once, Habits { plans: [basic], downgrade: 1 })
   expect story.waits_until("2027-04-30") == [
