@@ -21,6 +21,8 @@ pub const at_once = Policy { ..week_of_grace, switch_at_once: true }
 
 pub fn date(text: Str) -> Date { Date.parse(text) else panic("{text} isn't a date") }
 
+pub fn days_after(day: Date, days: Int) -> Date { day.plus_days(days) else panic("it's in range") }
+
 // Writes an event and all that it caused on one line.
 pub fn describe(event: Event) -> Text {
   cause = match event.cause {

@@ -1,11 +1,12 @@
-import crc
 import time { Date }
 import ./auditor { expect_rules_hold, is_true_reason, last_day_billed }
 import ./calendar { Cents }
 import ./events { CardChange }
 import ./helpers {
-  basic, century, date, describe, free, premium, standard, taster, week_of_grace, yearly,
+  basic, century, date, days_after, describe, free, premium, standard, taster, week_of_grace,
+  yearly,
 }
+import ./population { restless }
 import ./terms { Plan }
 
 test "events come by date, and then by customer" {
@@ -74,287 +75,6 @@ test "a subscription with a start date renews as one that was bought on that dat
 
   expect late.act(ann, sign_up) == [Event { ..bought[0], date: today, cause: :action(sign_up) }]
   expect late.advance_to(date("2032-06-01")) == punctual.advance_to(date("2032-06-01"))
-}
-
-fn days_after(day: Date, days: Int) -> Date { day.plus_days(days) else panic("it's in range") }
-
-const restless = Habits {
-  plans: [basic, standard, premium, taster, yearly],
-  sign_up: 10,
-  come_back: 20,
-  upgrade: 30,
-  downgrade: 40,
-  pause: 90,
-  cancel: 120,
-  resume: 60,
-  run_out_of_funds: 60,
-  top_up: 8,
-  replace_card: 20,
-  longest_pause: 3,
-  card_life: 6,
-}
-
-fn populated(count: Size, habits: Habits, seed: Int = 1) -> TestClock {
-  var clock = TestClock(date("2027-01-01"), week_of_grace, seed)
-  _ = clock.add_customers(count, habits)
-  clock
-}
-
-fn TestClock.run_a_year(edit self) -> List<Event> { @advance_to(date("2028-01-01")) }
-
-test "the history is the same however the clock is stepped" (seed: Int, steps: List<u8>) {
-  var whole = populated(3, restless, seed), stepped = populated(3, restless, seed)
-  var happened = List<Event>()
-  for step in steps {
-    next = stepped.today.plus_days(step) else panic("it's in the calendar")
-    if next.year == 2027 { happened += stepped.advance_to(next) }
-  }
-
-  expect happened + stepped.run_a_year() == whole.run_a_year()
-}
-
-test "a customer's history depends on the seed, and not on other customers" {
-  var few = populated(2, restless)
-  var many = populated(9, restless)
-  var reseeded = populated(2, restless, 2)
-  history = few.run_a_year()
-  expect many.run_a_year().filter(event => event.customer < 2) == history
-  expect reseeded.run_a_year() != history
-}
-
-// The checksums below cover prices, and were saved with a premium plan of 2,200.
-const saved_habits = Habits {
-  ..restless,
-  plans: [basic, standard, Plan { ..premium, cents: 2200 }, taster, yearly],
-}
-
-// Users keep seeds in their tests, so a change to what's drawn, or in which order, breaks them. If
-// this test or the next one fails, mend the code, unless you mean to change every saved seed.
-test "a saved seed gives the history that it always has" {
-  var clock = populated(2, saved_habits, 2027)
-  expect clock.advance_to(date("2027-04-01")).filter_map(describe_choice) == [
-    "2027-01-01 1 sign_up standard",
-    "2027-01-06 0 sign_up premium",
-    "2027-01-08 0 change_plan yearly",
-    "2027-01-10 0 change_plan basic",
-    "2027-01-11 1 cancel",
-    "2027-01-12 1 change_plan taster",
-    "2027-01-13 1 run_out_of_funds",
-    "2027-01-14 1 change_plan yearly",
-    "2027-01-24 1 top_up",
-    "2027-01-27 1 change_plan premium",
-    "2027-02-10 1 sign_up premium",
-    "2027-02-28 0 pause(1)",
-    "2027-02-28 0 expire",
-    "2027-02-28 1 expire",
-    "2027-03-07 1 pause(3)",
-    "2027-03-17 0 change_plan standard",
-    "2027-03-18 0 replace",
-    "2027-03-20 0 run_out_of_funds",
-    "2027-03-21 0 change_plan premium",
-    "2027-03-29 0 top_up",
-  ]
-}
-
-// Returns how many choices 100 customers make in a year, and a checksum of them.
-fn sum_up_choices(seed: Int) -> Text {
-  var clock = populated(100, saved_habits, seed)
-  choices = clock.run_a_year().filter_map(describe_choice)
-  "{choices.size} {crc.crc32(0, choices.join("\n"))}"
-}
-
-test sum_up_choices {
-  2027            => "3137 1810258533"
-  Int.min_value() => "3105 1385569834"
-}
-
-// The same for whole events, with all that they were billed.
-fn sum_up_history(seed: Int) -> Text {
-  var clock = populated(100, saved_habits, seed)
-  lines = clock.run_a_year().map(event => "{event.customer} {describe(event)}")
-  "{lines.size} {crc.crc32(0, lines.join("\n"))}"
-}
-
-test sum_up_history {
-  2027            => "3606 470575701"
-  Int.min_value() => "3565 3424248254"
-}
-
-// Says who did what and when, without what it was billed.
-fn describe_choice(event: Event) -> Text? {
-  :action(action) = event.cause else return none
-  choice = match action {
-    :sign_up(plan, _) => "sign_up {plan.name}"
-    :change_plan(plan) => "change_plan {plan.name}"
-    :card(change) => "{change}"
-    else => "{action}"
-  }
-
-  "{event.date} {event.customer} {choice}"
-}
-
-test "no two customers live the same life, even under neighboring seeds" {
-  var lives = Set<List<Text>>()
-  for seed in 1..=3 {
-    var clock = populated(20, restless, seed)
-    happened = clock.run_a_year()
-    for number in 0..20 {
-      lives.add(happened.filter(event => event.customer == number).map(describe))
-    }
-  }
-
-  expect lives.size == 60
-}
-
-test "a customer's history doesn't depend on which call added them" {
-  var together = populated(5, restless), apart = populated(2, restless)
-  _ = apart.add_customers(3, restless)
-  expect apart.run_a_year() == together.run_a_year()
-}
-
-// Expects 1,200 draws, shared evenly among `choices`. The margin is about four standard deviations.
-fn expect_even_shares(draws: [Int], choices: [Int]) {
-  expect draws.size == 1200 and draws.all(draw => choices.has(draw))
-  for choice in choices {
-    share = 1200 * choices.count(other => other == choice) / choices.size
-    expect (draws.count(draw => draw == choice) - share).abs() < 65
-  }
-}
-
-test "a pause is as likely to have any length, from a month up to the longest" {
-  var clock = populated(1200, Habits { plans: [basic], sign_up: 1, pause: 1, longest_pause: 4 })
-  lengths = clock.advance_to(date("2027-01-02"))
-    .filter_map(event => if event.cause is :action(:pause(months)) {
-      some(Int(months))
-    } else {
-      none
-    })
-
-  expect_even_shares(lengths, [1, 2, 3, 4])
-}
-
-test "a card is as likely to have any life, from a month up to the longest" {
-  var clock = populated(1200, Habits { plans: [yearly], sign_up: 1, card_life: 3 })
-  expiries = clock.advance_to(date("2027-06-01")).filter(event => event.cause is :action(:card(_)))
-  expect_even_shares(expiries.map(event => event.date.month - 1), [1, 2, 3])
-}
-
-test "each entry in a list of plans is as likely as any other" {
-  plans = [basic, standard, premium, premium]
-  var clock = populated(1200, Habits { plans, sign_up: 1 })
-  invoices = clock.advance_to(date("2027-01-02")).filter_map(event => event.billing.issued)
-  expect_even_shares(invoices.map(invoice => invoice.total), plans.map(plan => plan.cents))
-}
-
-test "customers with no habits do nothing" {
-  var clock = populated(5, Habits {})
-  expect clock.run_a_year() == []
-}
-
-test "a wait is the average number of days" {
-  var clock = populated(1000, Habits { plans: [yearly], sign_up: 10 })
-  happened = clock.advance_to(date("2027-06-01"))
-  expect happened.size == 1000
-  expect 9_000 < happened.sum(event => event.date.day_of_year()) < 11_000
-}
-
-// Signs 2,000 customers up for a year, and returns the average days up to each one's first
-// downgrade, and from that to their second. The last only counts those who first chose `waiting`.
-fn downgrade_waits(plans: List<Plan>, waiting: Plan) -> (F64, F64) {
-  var clock = populated(2000, Habits { plans, downgrade: 10 })
-  for number in 0..2000 { _ = clock.act(number, :sign_up(yearly, none)) }
-
-  var firsts = List<Int>(), seconds = List<Int>()
-  for _, changes in clock.advance_to(date("2027-12-31")).group_by(event => event.customer) {
-    first_day = changes[0].date.day_of_year()
-    firsts.push(first_day)
-    if changes[0].cause == :action(:change_plan(waiting)) {
-      seconds.push(changes[1].date.day_of_year() - first_day)
-    }
-  }
-
-  expect firsts.size == 2000
-  (F64(firsts.sum()) / F64(firsts.size), F64(seconds.sum()) / F64(seconds.size))
-}
-
-// Each margin is at least three standard deviations.
-test "a downgrade's wait grows by the share of picks that name the waiting plan" {
-  (plans, waiting, days) = each<(List<Plan>, Plan, F64)>(
-    ([basic, premium], basic, 20.0),
-    ([basic, premium], premium, 20.0),
-    ([basic, premium, yearly], basic, 20.0),
-    ([basic, standard, premium], basic, 15.0),
-    ([basic, basic, premium], basic, 30.0),
-    ([basic, basic, premium], premium, 15.0),
-  )
-  (first, second) = downgrade_waits(plans, waiting)
-  expect 9.3 < first < 10.7
-  expect 0.88 * days < second < 1.12 * days
-}
-
-test "with one plan to choose, there's no second downgrade until the first takes effect" {
-  var clock = populated(1, Habits { plans: [basic], downgrade: 1 })
-  _ = clock.act(0, :sign_up(yearly, none))
-  expect clock.advance_to(date("2027-12-31")).map(describe) == ["2027-01-01 change_plan"]
-}
-
-test "nobody pauses by habit while a pause or a cancellation is waiting" {
-  var clock = populated(1, Habits { pause: 1, longest_pause: 3 })
-  _ = clock.act(0, :sign_up(yearly, none))
-  _ = clock.act(0, each(Action.cancel, Action.pause(12)))
-  expect clock.advance_to(date("2027-12-31")) == []
-}
-
-test "a wait counts its first day, so a wait of 1 undoes an earlier habit that very day" {
-  joiner = Habits { plans: [basic], sign_up: 1 }
-  (habits, first, second) = each(
-    (Habits { ..joiner, run_out_of_funds: 1, top_up: 1 }, "run_out_of_funds", "top_up"),
-    (Habits { ..joiner, run_out_of_funds: 1, replace_card: 1 }, "run_out_of_funds", "replace"),
-    (Habits { ..joiner, cancel: 1, resume: 1 }, "cancel", "resume"),
-    (Habits { ..joiner, pause: 1, resume: 1 }, "pause(1)", "resume"),
-  )
-  var clock = populated(1, habits)
-  _ = clock.advance_to(date("2027-01-31"))
-  expect clock.advance_to(date("2027-02-01")).map(describe) == [
-    "2027-01-31 {first}",
-    "2027-01-31 {second}",
-    "2027-02-01 period_end, #2 basic 2027-02-01..2027-03-01 1000, paid 1000",
-  ]
-}
-
-test "each habit leads to its own action" {
-  joiner = Habits { plans: [standard], sign_up: 1 }
-  choosy = Habits { plans: [basic, standard, premium] }
-  (habits, expected) = each(
-    (Habits { ..choosy, upgrade: 1 }, Action.change_plan(premium)),
-    (Habits { ..choosy, downgrade: 1 }, Action.change_plan(basic)),
-    (Habits { ..joiner, pause: 1 }, Action.pause(1)),
-    (Habits { ..joiner, cancel: 1 }, Action.cancel),
-    (Habits { ..joiner, run_out_of_funds: 1 }, Action.card(:run_out_of_funds)),
-  )
-  var clock = populated(1, habits)
-  _ = clock.act(0, :sign_up(standard, none))
-  expect clock.advance_to(date("2027-01-20")).map(event => event.cause) == [:action(expected)]
-}
-
-test "only a customer with the habit comes back" {
-  habits = Habits { plans: [basic], sign_up: 1, cancel: 1, come_back: each<Int?>(none, 1) }
-  var clock = populated(1, habits)
-  sign_ups = clock.run_a_year().count(event => event.cause is :action(:sign_up(_, _)))
-  expect sign_ups == if habits.come_back is none { 1 } else { 12 }
-}
-
-test "a card works through its last month, and its replacement expires too" {
-  var clock = populated(1, Habits { plans: [basic], sign_up: 1, card_life: 1, replace_card: 1 })
-  expect clock.advance_to(date("2027-04-30")).map(describe) == [
-    "2027-01-01 sign_up, #1 basic 2027-01-01..2027-02-01 1000, paid 1000, watch basic",
-    "2027-02-01 period_end, #2 basic 2027-02-01..2027-03-01 1000, paid 1000",
-    "2027-02-28 expire",
-    "2027-03-01 period_end, #3 basic 2027-03-01..2027-04-01 1000, declined 1000",
-    "2027-03-01 replace, paid 1000",
-    "2027-04-01 period_end, #4 basic 2027-04-01..2027-05-01 1000, paid 1000",
-  ]
-  expect clock.advance_to(date("2027-05-01")).map(describe)[0] == "2027-04-30 expire"
 }
 
 test "the rules hold for customers who act by habit" (seed: Int) {
