@@ -1,9 +1,14 @@
 // Cases for a sign-up that gives a start date.
 
-import ./events { Action }
-import ./helpers { annual, at_once, basic, date, dates_of, free, premium, starter }
+import ./events { Action, Event }
+import ./habits { Habits }
+import ./helpers {
+  annual, at_once, basic, century, date, dates_of, days_after, free, premium, starter,
+  week_of_grace,
+}
 import ./story { Story, signed_up }
 import ./terms { Plan, Policy }
+import ./testclock { TestClock }
 
 fn sign_up_from(start: Str, plan: Plan) -> Action { :sign_up(plan, date(start)) }
 
@@ -55,6 +60,13 @@ test "a start date at either end of the calendar is refused, and the trial is ke
   expect story.does(sign_up_from("9999-12-31", starter)) fails :refused(:start_in_future)
   expect story.does(sign_up_from("0000-01-01", starter)) fails :refused(:start_too_early)
   expect story.does(:sign_up(starter, none)) == ["2027-04-10 sign_up, watch starter"]
+}
+
+test "a start date can be as long ago as the longest period allows" {
+  var story = Story("9899-12-31")
+  expect story.does(sign_up_from("9799-12-31", century)) fails :refused(:start_too_early)
+  expect story.does(sign_up_from("9800-01-01", century))[0]
+    .contains("9800-01-01..9900-01-01 {century.cents},")
 }
 
 test "a customer who has a subscription is refused for that, whatever the start date" {
@@ -193,4 +205,29 @@ test "a start date can reach back over a trial or a pause" {
 
   expect story.does_on("2027-04-10", sign_up_from("2027-04-01", basic))[0]
     .contains("2027-04-01..2027-05-01 1000, paid 1000,")
+}
+
+// 2028 is a leap year, and these days include the end of a month of each length.
+type DayOfSpring = Int where 0 <= it <= 125
+
+test "a subscription with a start date renews as one that was bought on that date" (
+  offset: DayOfSpring,
+  days_late: u16,
+) {
+  plan = Plan { ..basic, months: each(1, 3, 12) }
+  start = days_after(date("2027-12-28"), offset)
+  today = days_after(start, Int(days_late) % (35 * plan.months))
+  var punctual = TestClock(start, week_of_grace, 0), late = TestClock(today, week_of_grace, 0)
+  bought = punctual.act(punctual.add_customers(1, Habits {}), :sign_up(plan, none))
+  has_renewed = not punctual.advance_to(today).is_empty()
+
+  ann = late.add_customers(1, Habits {})
+  sign_up = Action.sign_up(Plan { ..plan, trial_days: 14 }, start)
+  if has_renewed {
+    expect late.act(ann, sign_up) fails :refused(:start_too_early)
+    return
+  }
+
+  expect late.act(ann, sign_up) == [Event { ..bought[0], date: today, cause: :action(sign_up) }]
+  expect late.advance_to(date("2032-06-01")) == punctual.advance_to(date("2032-06-01"))
 }
