@@ -1,42 +1,10 @@
 package testclock
 
 import (
-	"errors"
 	"math"
-	"reflect"
-	"strings"
 	"testing"
 	"time"
 )
-
-var (
-	basic   = Plan{Name: "basic", Cents: 1000, Months: 1}
-	premium = Plan{Name: "prémium", Cents: 1500, Months: 1, TrialDays: 14}
-)
-
-func day(month time.Month, day int) time.Time {
-	return time.Date(2027, month, day, 0, 0, 0, 0, time.UTC)
-}
-
-func must[T any](value T, err error) T {
-	if err != nil {
-		panic(err)
-	}
-	return value
-}
-
-func newClock(t *testing.T, start time.Time) *Clock {
-	clock := must(New(Config{Start: start, Seed: 7, GraceDays: 5, RetryDays: []int{2}}))
-	t.Cleanup(clock.Close)
-	return clock
-}
-
-func expect[T any](t *testing.T, got, want T) {
-	t.Helper()
-	if !reflect.DeepEqual(got, want) {
-		t.Errorf("got  %+v\nwant %+v", got, want)
-	}
-}
 
 func TestEveryResultHasItsCause(t *testing.T) {
 	clock := newClock(t, day(3, 31))
@@ -45,18 +13,18 @@ func TestEveryResultHasItsCause(t *testing.T) {
 	must(clock.Act(ann, Action{Kind: SignUp, Plan: basic}))
 	must(clock.AdvanceTo(day(4, 10)))
 
-	upgrade := Event{Date: day(4, 10), Customer: 1, Kind: ChangePlan, Plan: premium}
-	expect(t, must(clock.Act(ann, Action{Kind: ChangePlan, Plan: premium})), Report{
+	upgrade := Event{Date: day(4, 10), Customer: 1, Kind: ChangePlan, Plan: entree}
+	expect(t, must(clock.Act(ann, Action{Kind: ChangePlan, Plan: entree})), Report{
 		Events: []Event{upgrade},
 		Invoices: []Invoice{{
 			Cause:  upgrade,
 			Number: 2,
-			Charge: Line{"prémium", day(4, 10), day(4, 30), 1000},
+			Charge: Line{"entrée", day(4, 10), day(4, 30), 1000},
 			Credit: Line{"basic", day(4, 10), day(4, 30), 666},
 			Total:  334,
 		}},
 		Payments:      []Payment{{upgrade, 2, 334, true}},
-		AccessChanges: []AccessChange{{upgrade, "basic", "prémium"}},
+		AccessChanges: []AccessChange{{upgrade, "basic", "entrée"}},
 	})
 
 	must(clock.Act(ann, Action{Kind: ExpireCard}))
@@ -66,11 +34,11 @@ func TestEveryResultHasItsCause(t *testing.T) {
 	expect(t, must(clock.AdvanceTo(day(12, 1))), Report{
 		Events: []Event{renewal, retry, lapse},
 		Invoices: []Invoice{
-			{Cause: renewal, Number: 3, Charge: Line{"prémium", day(4, 30), day(5, 31), 1500}, Total: 1500},
+			{Cause: renewal, Number: 3, Charge: Line{"entrée", day(4, 30), day(5, 31), 1500}, Total: 1500},
 		},
 		Payments:      []Payment{{renewal, 3, 1500, false}, {retry, 3, 1500, false}},
 		Voids:         []Void{{lapse, 3}},
-		AccessChanges: []AccessChange{{lapse, "prémium", ""}},
+		AccessChanges: []AccessChange{{lapse, "entrée", ""}},
 	})
 	expect(t, clock.Today(), day(12, 1))
 	expect(t, must(clock.AdvanceTo(day(12, 1))), Report{})
@@ -80,7 +48,7 @@ func TestEachActionComesBackAsItsEvent(t *testing.T) {
 	clock := newClock(t, day(1, 1))
 	ann := must(clock.AddCustomer())
 	for _, action := range []Action{
-		{Kind: SignUp, Plan: basic}, {Kind: ChangePlan, Plan: premium}, {Kind: Pause, Months: 2},
+		{Kind: SignUp, Plan: basic}, {Kind: ChangePlan, Plan: entree}, {Kind: Pause, Months: 2},
 		{Kind: Cancel}, {Kind: Resume},
 		{Kind: RunOutOfFunds}, {Kind: TopUp}, {Kind: ExpireCard}, {Kind: ReplaceCard},
 	} {
@@ -93,34 +61,25 @@ func TestTheLargestAmountsCrossUnchanged(t *testing.T) {
 	clock := newClock(t, day(4, 1))
 	ann := must(clock.AddCustomer())
 	dear := Plan{Name: "dear", Cents: 1 << 40, Months: 1}
-	dearest := Plan{Name: "dearest", Cents: math.MaxInt64, Months: 1, TrialDays: math.MaxInt}
+	largest := Plan{Name: "largest", Cents: math.MaxInt64, Months: 1, TrialDays: math.MaxInt}
 	must(clock.Act(ann, Action{Kind: SignUp, Plan: dear}))
 
-	report := must(clock.Act(ann, Action{Kind: ChangePlan, Plan: dearest}))
-	upgrade := Event{Date: day(4, 1), Kind: ChangePlan, Plan: dearest}
+	report := must(clock.Act(ann, Action{Kind: ChangePlan, Plan: largest}))
+	upgrade := Event{Date: day(4, 1), Kind: ChangePlan, Plan: largest}
 	expect(t, report.Invoices, []Invoice{{
 		Cause:  upgrade,
 		Number: 2,
-		Charge: Line{"dearest", day(4, 1), day(5, 1), dearest.Cents},
+		Charge: Line{"largest", day(4, 1), day(5, 1), largest.Cents},
 		Credit: Line{"dear", day(4, 1), day(5, 1), dear.Cents},
-		Total:  dearest.Cents - dear.Cents,
+		Total:  largest.Cents - dear.Cents,
 	}})
-	expect(t, report.Payments, []Payment{{upgrade, 2, dearest.Cents - dear.Cents, true}})
+	expect(t, report.Payments, []Payment{{upgrade, 2, largest.Cents - dear.Cents, true}})
 }
 
 func TestADateIsReadInItsOwnLocation(t *testing.T) {
 	evening := time.Date(2027, 1, 31, 23, 0, 0, 0, time.FixedZone("west", -8*60*60))
 	expect(t, newClock(t, evening).Today(), day(1, 31))
 }
-
-func expectError(t *testing.T, err, kind error, words string) {
-	t.Helper()
-	if !errors.Is(err, kind) || !strings.Contains(err.Error(), words) {
-		t.Errorf("got %v, want %v with %q", err, kind, words)
-	}
-}
-
-func errorOf[T any](_ T, err error) error { return err }
 
 func TestBadConfigsAreRejected(t *testing.T) {
 	for words, config := range map[string]Config{
@@ -142,7 +101,7 @@ func TestAnErrorLeavesTheClockAsItWas(t *testing.T) {
 		"isn't of its type": {Kind: SignUp, Plan: Plan{Name: "\xff", Months: 1}},
 		`"retry" isn't`:     {Kind: Retry},
 		`"" isn't`:          {},
-		`"upgrade" isn't`:   {Kind: "upgrade", Plan: premium},
+		`"upgrade" isn't`:   {Kind: "upgrade", Plan: entree},
 	} {
 		expectError(t, errorOf(clock.Act(ann, action)), ErrInvalid, words)
 	}

@@ -2,23 +2,21 @@ package testclock
 
 import "testing"
 
-var dearer = Plan{Name: "premium", Cents: 2000, Months: 1}
-
 func TestAChangeOfPlanCantGiveAStartDateOrMonths(t *testing.T) {
 	clock := newClock(t, day(4, 1))
 	ann := must(clock.AddCustomer())
 	must(clock.Act(ann, Action{Kind: SignUp, Plan: basic}))
 	must(clock.AdvanceTo(day(4, 16)))
 	for action, words := range map[Action]string{
-		{Kind: ChangePlan, Plan: dearer, StartDate: day(4, 10)}: "give a start date",
-		{Kind: ChangePlan, Plan: dearer, StartDate: day(4, 16)}: "give a start date",
-		{Kind: ChangePlan, Plan: dearer, Months: 3}:             "give months",
+		{Kind: ChangePlan, Plan: premium, StartDate: day(4, 10)}: "give a start date",
+		{Kind: ChangePlan, Plan: premium, StartDate: day(4, 16)}: "give a start date",
+		{Kind: ChangePlan, Plan: premium, Months: 3}:             "give months",
 	} {
 		expectError(t, errorOf(clock.Act(ann, action)), ErrInvalid, words)
 	}
 
-	report, err := clock.Act(ann, Action{Kind: ChangePlan, Plan: dearer})
-	upgrade := Event{Date: day(4, 16), Kind: ChangePlan, Plan: dearer}
+	report, err := clock.Act(ann, Action{Kind: ChangePlan, Plan: premium})
+	upgrade := Event{Date: day(4, 16), Kind: ChangePlan, Plan: premium}
 	expect(t, err, nil)
 	expect(t, report.Invoices, []Invoice{{
 		Cause:  upgrade,
@@ -36,7 +34,7 @@ func TestAResumeCantGiveAnyPartOfAPlan(t *testing.T) {
 	must(clock.Act(ann, Action{Kind: SignUp, Plan: basic}))
 	must(clock.Act(ann, Action{Kind: Pause, Months: 2}))
 	must(clock.AdvanceTo(day(5, 16)))
-	for _, plan := range []Plan{dearer, {Cents: 2000}} {
+	for _, plan := range []Plan{premium, {Cents: 2000}} {
 		expectError(t, errorOf(clock.Act(ann, Action{Kind: Resume, Plan: plan})), ErrInvalid, "give a plan")
 	}
 

@@ -9,17 +9,11 @@ import (
 	"testing"
 )
 
-var busy = Habits{
-	Plans:  []Plan{basic, premium},
-	SignUp: 5, ComeBack: 20, Upgrade: 30, Downgrade: 40, Pause: 90, Cancel: 120, Resume: 60,
-	RunOutOfFunds: 60, TopUp: 8, ReplaceCard: 20, LongestPauseMonths: 3, CardLifeMonths: 6,
-}
-
 func TestEachHabitReachesTheLibrary(t *testing.T) {
-	plans := []Plan{basic, {Name: "cheap", Cents: 1, Months: 1}, {Name: "dear", Cents: 9999, Months: 1}}
+	plans := []Plan{basic, cheap, premium}
 	for want, habits := range map[string]Habits{
 		"sign_up":                       {Plans: plans[:1], SignUp: 1},
-		"change_plan dear":              {Plans: plans, Upgrade: 1},
+		"change_plan premium":           {Plans: plans, Upgrade: 1},
 		"change_plan cheap":             {Plans: plans, Downgrade: 1},
 		"pause":                         {Pause: 1},
 		"cancel":                        {Cancel: 1},

@@ -18,7 +18,7 @@ func drawAction(rng *rand.Rand, today time.Time) Action {
 	kinds := slices.Concat(actionKinds[:], cardKinds[:])
 	action := Action{Kind: kinds[rng.IntN(len(kinds))]}
 	if rng.IntN(2) == 0 {
-		plans := []Plan{basic, premium, dearer, basic, {Name: "a"}, {Cents: 1}, {Months: 1}, {TrialDays: 1}}
+		plans := []Plan{basic, entree, premium, basic, {Name: "a"}, {Cents: 1}, {Months: 1}, {TrialDays: 1}}
 		action.Plan = plans[rng.IntN(len(plans))]
 	}
 	if rng.IntN(3) == 0 {

@@ -11,7 +11,10 @@ import (
 func TestASavedSeedGivesTheEventsThatItAlwaysHas(t *testing.T) {
 	clock := must(New(Config{Start: day(1, 1), Seed: 1<<40 + 7, GraceDays: 5, RetryDays: []int{2}}))
 	defer clock.Close()
+
+	// The digest covers the plans' names and terms, so these stay as they were when it was saved.
 	habits := busy
+	habits.Plans = []Plan{basic, {Name: "prémium", Cents: 1500, Months: 1, TrialDays: 14}}
 	habits.ReplaceCard, habits.RunOutOfFunds = 25, 70
 	must(clock.AddCustomers(100, habits))
 

@@ -12,14 +12,14 @@ func TestASignUpsEventGivesItsStartDate(t *testing.T) {
 
 	// It's already April 4 in UTC, and the plan has a trial that mustn't begin.
 	evening := time.Date(2027, 4, 3, 23, 0, 0, 0, time.FixedZone("west", -8*60*60))
-	signUp := Event{Date: day(4, 10), Kind: SignUp, Plan: premium, StartDate: day(4, 3)}
-	expect(t, must(clock.Act(ann, Action{Kind: SignUp, Plan: premium, StartDate: evening})), Report{
+	signUp := Event{Date: day(4, 10), Kind: SignUp, Plan: entree, StartDate: day(4, 3)}
+	expect(t, must(clock.Act(ann, Action{Kind: SignUp, Plan: entree, StartDate: evening})), Report{
 		Events: []Event{signUp},
 		Invoices: []Invoice{
-			{Cause: signUp, Number: 1, Charge: Line{"prémium", day(4, 3), day(5, 3), 1500}, Total: 1500},
+			{Cause: signUp, Number: 1, Charge: Line{"entrée", day(4, 3), day(5, 3), 1500}, Total: 1500},
 		},
 		Payments:      []Payment{{signUp, 1, 1500, true}},
-		AccessChanges: []AccessChange{{signUp, "", "prémium"}},
+		AccessChanges: []AccessChange{{signUp, "", "entrée"}},
 	})
 	expect(t, must(clock.AdvanceTo(day(6, 3))).Events,
 		[]Event{{Date: day(5, 3), Kind: PeriodEnd}, {Date: day(6, 3), Kind: PeriodEnd}})
@@ -28,7 +28,7 @@ func TestASignUpsEventGivesItsStartDate(t *testing.T) {
 func TestTodayIsAStartDateAndTheZeroTimeIsNot(t *testing.T) {
 	clock := newClock(t, day(4, 10))
 	for start, invoices := range map[time.Time]int{day(4, 10): 1, {}: 0} {
-		report := must(clock.Act(must(clock.AddCustomer()), Action{Kind: SignUp, Plan: premium, StartDate: start}))
+		report := must(clock.Act(must(clock.AddCustomer()), Action{Kind: SignUp, Plan: entree, StartDate: start}))
 		expect(t, len(report.Invoices), invoices)
 		expect(t, report.Events[0].StartDate, start)
 	}
@@ -56,7 +56,7 @@ func TestABadStartDateLeavesTheClockAsItWas(t *testing.T) {
 func TestAFreePlansDaysAreSaidToBeBilledAndNotPaid(t *testing.T) {
 	clock := newClock(t, day(3, 5))
 	ann := must(clock.AddCustomer())
-	must(clock.Act(ann, Action{Kind: SignUp, Plan: Plan{Name: "free", Months: 1}}))
+	must(clock.Act(ann, Action{Kind: SignUp, Plan: free}))
 	must(clock.Act(ann, Action{Kind: Cancel}))
 	must(clock.AdvanceTo(day(4, 10)))
 

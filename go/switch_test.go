@@ -1,7 +1,6 @@
 package testclock
 
 import (
-	"math"
 	"testing"
 	"time"
 )
@@ -15,12 +14,11 @@ func switchingClock(t *testing.T, start time.Time, plan Plan) *Clock {
 }
 
 func TestEachChangeOfBalanceHasItsCause(t *testing.T) {
-	monthly := Plan{Name: "premium", Cents: 2000, Months: 1}
-	clock := switchingClock(t, day(1, 31), Plan{Name: "annual", Cents: 9000, Months: 12})
+	clock := switchingClock(t, day(1, 31), annual)
 	must(clock.AdvanceTo(day(3, 10)))
 
-	change := Event{Date: day(3, 10), Kind: ChangePlan, Plan: monthly}
-	expect(t, must(clock.Act(0, Action{Kind: ChangePlan, Plan: monthly})), Report{
+	change := Event{Date: day(3, 10), Kind: ChangePlan, Plan: premium}
+	expect(t, must(clock.Act(0, Action{Kind: ChangePlan, Plan: premium})), Report{
 		Events: []Event{change},
 		Invoices: []Invoice{{
 			Cause:     change,
@@ -53,10 +51,9 @@ func TestEachChangeOfBalanceHasItsCause(t *testing.T) {
 }
 
 func TestTheLargestBalanceCrossesUnchanged(t *testing.T) {
-	dearest := Plan{Name: "dearest", Cents: math.MaxInt64, Months: 1}
 	clock := switchingClock(t, day(4, 1), dearest)
 
-	down := must(clock.Act(0, Action{Kind: ChangePlan, Plan: Plan{Name: "free", Months: 1}}))
+	down := must(clock.Act(0, Action{Kind: ChangePlan, Plan: free}))
 	expect(t, down.Invoices[0].ToBalance, dearest.Cents)
 	expect(t, down.BalanceChanges, []BalanceChange{{down.Events[0], 0, dearest.Cents}})
 
@@ -67,7 +64,6 @@ func TestTheLargestBalanceCrossesUnchanged(t *testing.T) {
 
 func TestACheaperPlanWaitsUnlessTheSettingIsGiven(t *testing.T) {
 	clock := newClock(t, day(4, 1))
-	cheap := Plan{Name: "cheap", Cents: 1, Months: 1}
 	must(clock.Act(must(clock.AddCustomer()), Action{Kind: SignUp, Plan: basic}))
 	expect(t, must(clock.Act(0, Action{Kind: ChangePlan, Plan: cheap})),
 		Report{Events: []Event{{Date: day(4, 1), Kind: ChangePlan, Plan: cheap}}})

@@ -50,7 +50,7 @@ func TestAClockBeginsOnlyOnADateThatWasGiven(t *testing.T) {
 func TestAStartDateIsNeverMistakenForNoneOrNoneForADate(t *testing.T) {
 	clock := newClock(t, time.Date(1, 1, 10, 0, 0, 0, 0, time.UTC))
 	for _, start := range aroundTheZeroTime() {
-		report, err := clock.Act(must(clock.AddCustomer()), Action{Kind: SignUp, Plan: premium, StartDate: start})
+		report, err := clock.Act(must(clock.AddCustomer()), Action{Kind: SignUp, Plan: entree, StartDate: start})
 		if errors.Is(err, ErrInvalid) && !start.IsZero() && dateOf(start).IsZero() {
 			continue // No event could give this date back.
 		}
