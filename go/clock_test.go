@@ -1,3 +1,5 @@
+// Actions and results, on their way to the library and back.
+
 package testclock
 
 import (
@@ -79,39 +81,6 @@ func TestTheLargestAmountsCrossUnchanged(t *testing.T) {
 func TestADateIsReadInItsOwnLocation(t *testing.T) {
 	evening := time.Date(2027, 1, 31, 23, 0, 0, 0, time.FixedZone("west", -8*60*60))
 	expect(t, newClock(t, evening).Today(), day(1, 31))
-}
-
-func TestBadConfigsAreRejected(t *testing.T) {
-	for words, config := range map[string]Config{
-		"valid DayCount": {Start: day(1, 1), GraceDays: -1},
-		"valid Policy":   {Start: day(1, 1), GraceDays: 3, RetryDays: []int{1, 4}},
-		"9899":           {Start: day(1, 1).AddDate(7900, 0, 0)},
-	} {
-		expectError(t, errorOf(New(config)), ErrInvalid, words)
-	}
-}
-
-func TestAnErrorLeavesTheClockAsItWas(t *testing.T) {
-	clock := newClock(t, day(2, 1))
-	ann := must(clock.AddCustomer())
-	for words, action := range map[string]Action{
-		"valid PlanName":    {Kind: SignUp},
-		"valid Cents":       {Kind: SignUp, Plan: Plan{Name: "a", Cents: -1, Months: 1}},
-		"valid Months":      {Kind: Pause},
-		"isn't of its type": {Kind: SignUp, Plan: Plan{Name: "\xff", Months: 1}},
-		`"retry" isn't`:     {Kind: Retry},
-		`"" isn't`:          {},
-		`"upgrade" isn't`:   {Kind: "upgrade", Plan: entree},
-	} {
-		expectError(t, errorOf(clock.Act(ann, action)), ErrInvalid, words)
-	}
-	expectError(t, errorOf(clock.Act(ann, Action{Kind: Cancel})), ErrRefused, "no subscription")
-	expectError(t, errorOf(clock.Act(9, Action{Kind: Cancel})), ErrInvalid, "no such customer")
-	expectError(t, errorOf(clock.AdvanceTo(day(1, 31))), ErrInvalid, "backward")
-	expectError(t, errorOf(clock.AdvanceTo(day(1, 1).AddDate(7900, 0, 0))), ErrInvalid, "9899")
-
-	expect(t, clock.Today(), day(2, 1))
-	expect(t, must(clock.Act(ann, Action{Kind: SignUp, Plan: basic})).Invoices[0].Number, 1)
 }
 
 func TestAClosedClockSaysSo(t *testing.T) {

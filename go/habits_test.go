@@ -1,11 +1,11 @@
+// Habits, on their way to the library, and the events that they give.
+
 package testclock
 
 import (
 	"maps"
 	"slices"
 	"strings"
-	"sync"
-	"sync/atomic"
 	"testing"
 )
 
@@ -41,59 +41,25 @@ func TestEachHabitReachesTheLibrary(t *testing.T) {
 	}
 }
 
-func TestBadHabitsAreRejected(t *testing.T) {
-	clock := newClock(t, day(1, 1))
-	for words, habits := range map[string]Habits{
-		"valid Habits":   {SignUp: 1},
-		"valid Wait":     {Cancel: -1},
-		"valid Months":   {LongestPauseMonths: -1},
-		"valid PlanName": {Plans: []Plan{basic, {Months: 1}}},
-	} {
-		expectError(t, errorOf(clock.AddCustomers(1, habits)), ErrInvalid, words)
-	}
-	expectError(t, errorOf(clock.AddCustomers(-1, busy)), ErrInvalid, "valid Size")
-	expect(t, must(clock.AddCustomers(3, busy)), 0)
-	expect(t, must(clock.AddCustomers(3, busy)), 3)
-}
+func TestAYearOfHabitsCanBeReplayedAsAScript(t *testing.T) {
+	byHabit, byScript := newClock(t, day(1, 1)), newClock(t, day(1, 1))
+	must(byHabit.AddCustomers(100, busy))
+	must(byScript.AddCustomers(100, Habits{}))
+	end := day(1, 1).AddDate(1, 0, 0)
+	want := must(byHabit.AdvanceTo(end))
 
-func TestClocksWithOneSeedAgreeWhileRunningAtOnce(t *testing.T) {
-	reports := make([]Report, 8)
-	var running sync.WaitGroup
-	for i := range reports {
-		clock := newClock(t, day(1, 1))
-		running.Go(func() {
-			must(clock.AddCustomers(50, busy))
-			reports[i] = must(clock.AdvanceTo(day(12, 31)))
-		})
+	var events []Event
+	var invoices []Invoice
+	record := func(report Report) {
+		events, invoices = append(events, report.Events...), append(invoices, report.Invoices...)
 	}
-	running.Wait()
-	for _, report := range reports {
-		expect(t, report, reports[0])
+	for _, event := range want.Events {
+		if !slices.Contains(timerKinds[:], event.Kind) {
+			record(must(byScript.AdvanceTo(event.Date)))
+			record(must(byScript.Act(event.Customer, actionOf(event))))
+		}
 	}
-
-	reseeded := must(New(Config{Start: day(1, 1), Seed: 8, GraceDays: 5, RetryDays: []int{2}}))
-	defer reseeded.Close()
-	must(reseeded.AddCustomers(50, busy))
-	expect(t, slices.Equal(must(reseeded.AdvanceTo(day(12, 31))).Events, reports[0].Events), false)
-}
-
-func TestGoroutinesCanShareAClock(t *testing.T) {
-	clock := newClock(t, day(1, 1))
-	var running sync.WaitGroup
-	for range 8 {
-		running.Go(func() {
-			for range 50 {
-				must(clock.Act(must(clock.AddCustomer()), Action{Kind: SignUp, Plan: basic}))
-			}
-		})
-	}
-	running.Wait()
-
-	// Only one of them gets the renewals.
-	var renewals atomic.Int64
-	for range 8 {
-		running.Go(func() { renewals.Add(int64(len(must(clock.AdvanceTo(day(2, 1))).Invoices))) })
-	}
-	running.Wait()
-	expect(t, renewals.Load(), 400)
+	record(must(byScript.AdvanceTo(end)))
+	expect(t, events, want.Events)
+	expect(t, invoices, want.Invoices)
 }

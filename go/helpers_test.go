@@ -62,3 +62,8 @@ func expectError(t *testing.T, err, kind error, words string) {
 }
 
 func errorOf[T any](_ T, err error) error { return err }
+
+// actionOf returns the action that an event gives back.
+func actionOf(event Event) Action {
+	return Action{Kind: event.Kind, Plan: event.Plan, Months: event.Months, StartDate: event.StartDate}
+}

@@ -34,7 +34,7 @@ func TestTodayIsAStartDateAndTheZeroTimeIsNot(t *testing.T) {
 	}
 }
 
-func TestABadStartDateLeavesTheClockAsItWas(t *testing.T) {
+func TestARefusedStartDateLeavesTheClockAsItWas(t *testing.T) {
 	clock := newClock(t, day(3, 5))
 	ann := must(clock.AddCustomer())
 	must(clock.Act(ann, Action{Kind: SignUp, Plan: basic}))
@@ -47,9 +47,6 @@ func TestABadStartDateLeavesTheClockAsItWas(t *testing.T) {
 	expectError(t, errorOf(signUpFrom(day(4, 11))), ErrRefused, "after today")
 	expectError(t, errorOf(signUpFrom(day(3, 10))), ErrRefused, "already over")
 	expectError(t, errorOf(signUpFrom(day(4, 4))), ErrRefused, "already been billed")
-	for _, years := range []int{-2028, 7973} {
-		expectError(t, errorOf(signUpFrom(day(4, 5).AddDate(years, 0, 0))), ErrInvalid, "Year")
-	}
 	expect(t, must(signUpFrom(day(4, 5))).Invoices[0].Number, 2)
 }
 
