@@ -111,13 +111,14 @@ func (c *Clock) AddCustomer() (int, error) { return c.AddCustomers(1, Habits{}) 
 // with pausing a trial. An invalid action gives ErrInvalid, even if it would also be refused. A
 // declined card isn't an error, and is in the report.
 func (c *Clock) Act(customer int, action Action) (Report, error) {
-	var pins runtime.Pinner
-	defer pins.Unpin()
-	arg, err := actionToC(action, &pins)
-	if err != nil {
+	if err := checkAction(action); err != nil {
 		return Report{}, err
 	}
-	err = check(func() C.testclock_TryStatus { return C.testclock_try_check_action(nil, arg) })
+
+	var pins runtime.Pinner
+	defer pins.Unpin()
+	arg := actionToC(action, &pins)
+	err := check(func() C.testclock_TryStatus { return C.testclock_try_check_action(nil, arg) })
 	if err != nil {
 		return Report{}, err
 	}

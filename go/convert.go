@@ -88,53 +88,58 @@ func noneIfZero(n int) C.testclock_IntOrNone {
 	return C.testclock_IntOrNone{is_some: n != 0, value: C.int64_t(n)}
 }
 
-func actionToC(action Action, pins *runtime.Pinner) (*C.testclock_Action, error) {
-	kind, change := slices.Index(actionKinds[:], action.Kind), slices.Index(cardKinds[:], action.Kind)
-	if (kind < 0 && change < 0) || action.Kind == "" {
-		return nil, fmt.Errorf("%w: %q isn't an action", ErrInvalid, action.Kind)
-	}
-	if err := checkDetails(action); err != nil {
-		return nil, err
-	}
-
-	out := new(C.testclock_Action)
-	detail := unsafe.Pointer(&out.anon0)
-	if change >= 0 {
-		out.kind = C.testclock_Action_card
-		*(*C.testclock_CardChange)(detail) = C.testclock_CardChange(change)
-		return out, nil
-	}
-
-	out.kind = C.uint8_t(kind)
-	switch action.Kind {
-	case SignUp:
-		start := C.testclock_DateOrNone{
-			is_some: C.bool(!action.StartDate.IsZero()),
-			value:   dateToC(action.StartDate),
-		}
-		setDetail(out, signUp{planToC(action.Plan, pins), start})
-	case ChangePlan:
-		setDetail(out, planToC(action.Plan, pins))
-	case Pause:
-		*(*C.int64_t)(detail) = C.int64_t(action.Months)
-	}
-	return out, nil
+func noneIfZeroTime(t time.Time) C.testclock_DateOrNone {
+	return C.testclock_DateOrNone{is_some: C.bool(!t.IsZero()), value: dateToC(t)}
 }
 
-// checkDetails rejects a detail that the action's event couldn't give back. The library's own actions
-// have room only for what they use, and an event gives each date at midnight UTC.
-func checkDetails(action Action) error {
+// checkAction rejects a kind that isn't an action, and any detail that the action's event couldn't
+// give back. The library's own actions have room only for what they use.
+func checkAction(action Action) error {
+	hasStartDate := !action.StartDate.IsZero()
 	switch {
-	case !action.StartDate.IsZero() && action.Kind != SignUp:
+	case !isAction(action.Kind):
+		return fmt.Errorf("%w: %q isn't an action", ErrInvalid, action.Kind)
+	case hasStartDate && action.Kind != SignUp:
 		return fmt.Errorf("%w: only a sign-up may give a start date", ErrInvalid)
 	case action.Plan != Plan{} && action.Kind != SignUp && action.Kind != ChangePlan:
 		return fmt.Errorf("%w: only a sign-up or a change of plan may give a plan", ErrInvalid)
 	case action.Months != 0 && action.Kind != Pause:
 		return fmt.Errorf("%w: only a pause may give months", ErrInvalid)
-	case !action.StartDate.IsZero() && dateFromC(dateToC(action.StartDate)).IsZero():
+	case hasStartDate && isOnZeroDate(action.StartDate):
 		return fmt.Errorf("%w: a start date can't be January 1 of the year 1, which means none", ErrInvalid)
 	}
 	return nil
+}
+
+func isAction(kind Kind) bool {
+	return slices.Contains(actionKinds[:], kind) || slices.Contains(cardKinds[:], kind)
+}
+
+// isOnZeroDate reports whether t is any time on January 1 of the year 1. An event gives each date at
+// midnight UTC, so it would give this one back as the zero Time, which means none.
+func isOnZeroDate(t time.Time) bool {
+	year, month, day := t.Date()
+	return year == 1 && month == time.January && day == 1
+}
+
+// actionToC converts an action that checkAction has accepted.
+func actionToC(action Action, pins *runtime.Pinner) *C.testclock_Action {
+	if change := slices.Index(cardKinds[:], action.Kind); change >= 0 {
+		out := &C.testclock_Action{kind: C.testclock_Action_card}
+		setDetail(out, C.testclock_CardChange(change))
+		return out
+	}
+
+	out := &C.testclock_Action{kind: C.uint8_t(slices.Index(actionKinds[:], action.Kind))}
+	switch action.Kind {
+	case SignUp:
+		setDetail(out, signUp{planToC(action.Plan, pins), noneIfZeroTime(action.StartDate)})
+	case ChangePlan:
+		setDetail(out, planToC(action.Plan, pins))
+	case Pause:
+		setDetail(out, C.int64_t(action.Months))
+	}
+	return out
 }
 
 // signUp is laid out as the sign_up member of testclock_Action's union, which has no type name in C.
