@@ -69,16 +69,10 @@ A clock needs a `Start`, and `New` gives `ErrInvalid` without one. The first ins
 Go's zero `time.Time` and means "none", so it can be neither a clock's start nor a start date. Any other
 time on that date is invalid as a start date too, since its event would give it back as none.
 
-A habit's wait counts its first day, so a wait of 1 means that very day, unless the habit's turn has
-passed. With `TopUp: 1` or `ReplaceCard: 1`, a card that runs out of funds by habit is mended before
-any renewal is declined, and `Resume: 1` takes back each pause or cancellation at once.
-
-`Downgrade` is slower than its wait while a change of plan is waiting. The wait is between picks, and a
-pick of the plan that's already waiting comes to nothing. It picks from the n entries of `Plans` that
-are neither the customer's present plan nor an upgrade. If k of those are the waiting plan, the next
-change takes `Downgrade` × n ÷ (n − k) days on average, and if they all are, none comes while it waits.
-So with `Downgrade: 10` and two plans to choose from, the first change takes 10 days and each later one
-20, until the paid time runs out. With `SwitchAtOnce`, no change ever waits.
+Downgrades by habit come more slowly than `Downgrade` says while a change of plan is waiting, because a
+pick of the waiting plan comes to nothing. With two plans to choose from they take twice as long, and
+with one they stop until the change takes effect. `go doc testclock.Habits` gives the exact rate, and
+the rest of the fine print on habits.
 
 A year of 100,000 very restless customers (4 million events) takes about 13 seconds, and 3 GB as one
 report. Smaller steps give the same history in far less memory.

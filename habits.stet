@@ -1,15 +1,11 @@
-// How a group of made-up customers tends to behave.
+// How a group of made-up customers tends to behave. The fine print is where users will
+// look for it, on Habits in go/types.go.
 
 import ./calendar { Months }
 import ./terms { Plan }
 
 // The average number of days that a customer waits before doing something. On each day that they
 // could do it, the chance is one in this many.
-//
-// A wait counts its first day, so a wait of 1 means that very day, unless the habit's turn has
-// passed. They take turns in the order below. With a `top_up` or `replace_card` of 1, a card that
-// runs out of funds by habit is mended before any renewal is declined, and with a `resume` of 1,
-// each pause or cancellation is taken back at once.
 pub type Wait = Int where it >= 1
 
 // A customer never does a thing whose wait is none.
@@ -21,8 +17,7 @@ pub data Habits {
   come_back: Wait? = none,
   // Picks a dearer plan of the same length.
   upgrade: Wait? = none,
-  // Picks a plan that's neither their present one nor an upgrade. This is the wait between picks,
-  // and a pick of the plan that's already waiting comes to nothing, so changes can be slower.
+  // Picks a plan that's neither their present one nor an upgrade.
   downgrade: Wait? = none,
   // Asks for a pause, unless a pause or a cancellation is already waiting.
   pause: Wait? = none,

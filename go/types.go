@@ -25,22 +25,26 @@ type Plan struct {
 	TrialDays int
 }
 
-// Habits says how a group of customers tends to behave.
+// Habits says how a group of customers tends to behave. Most of its fields are waits, in days.
+//
+// A wait counts its first day. Each day the habits take their turns in the order below, so a wait of
+// 1 means that very day, unless the habit's turn has passed. With TopUp or ReplaceCard at 1, a card
+// that runs out of funds by habit is mended at once, and no renewal is declined for it. With Resume
+// at 1, each pause or cancellation is taken back on the day that it's asked for.
+//
+// Downgrade is slower than its wait while a change of plan is waiting. The wait is between picks, and
+// a pick of the plan that's already waiting comes to nothing. It picks from the n entries of Plans
+// that are neither the customer's present plan nor an upgrade. If k of those are the waiting plan,
+// the next change takes Downgrade × n ÷ (n − k) days on average, and if they all are, none comes
+// while it waits. So with a Downgrade of 10 and two plans to choose from, the first change takes 10
+// days and each later one 20, until the paid time runs out. With SwitchAtOnce, no change ever waits.
 type Habits struct {
 	// The plans that they choose from. List one twice to make it twice as likely.
 	Plans []Plan
 
 	// Each of these is the average number of days that a customer waits before doing it, counting
-	// only days on which they could. Zero means never.
-	//
-	// A wait counts its first day. Each day the habits take their turns in this order, so a wait of 1
-	// means that very day, unless the habit's turn has passed. With TopUp or ReplaceCard at 1, a card
-	// that runs out of funds by habit is mended at once, and no renewal is declined for it. With
-	// Resume at 1, each pause or cancellation is taken back on the day that it's asked for.
-	//
-	// Downgrade is the wait between picks, and a pick of the plan that's already waiting comes to
-	// nothing. So if it picks from n entries of Plans, and k of them are the waiting plan, the next
-	// change takes Downgrade × n ÷ (n − k) days on average. With two plans, that's twice as long.
+	// only days on which they could. On each such day, the chance is one in this many. Zero means
+	// never.
 	SignUp        int
 	ComeBack      int // signs up again after a subscription has ended
 	Upgrade       int // picks a dearer plan of the same length
