@@ -8,63 +8,92 @@ import ./terms { Plan, Policy }
 
 // `history` is all that has happened to one customer, on a clock that now stands on `today`.
 pub fn expect_rules_hold(history: [Event], policy: Policy, today: Date) {
-  expect_days_billed_once(history)
-  expect_credits_are_covered(history)
-  expect_no_cent_is_lost(history, policy)
+  entries = follow_invoices(history)
+  expect_invoices_are_numbered(history)
+  expect_days_billed_once_and_watchable(history)
+  expect_credits_are_covered(entries)
+  expect_no_cent_is_lost(entries, policy)
   expect_periods_follow_on(history)
-  expect_access_is_rightful(history, policy, today)
+  expect_access_changes_follow_on(history)
+  expect_access_is_rightful(entries, policy, today)
 }
 
-fn expect_days_billed_once(history: [Event]) {
-  var billed = Map<Date, Int>(), watching: Text? = none, invoices = 0
+// An event, with any invoice that it paid, and any that's neither paid nor void after it.
+data Entry { event: read Event, paid: Invoice?, owed: Invoice? }
+
+fn follow_invoices(history: [Event]) -> List<Entry> {
+  var entries = List<Entry>()
   for event in history {
-    if event.billing.issued is some(invoice) {
-      invoices += 1
-      expect invoice.number == invoices
-      count_days(edit billed, invoice, 1)
+    open = event.billing.issued else entries.last()?.owed
+    is_void = event.billing.voided is not none
+    if open?.total == 0 or event.billing.payment?.is_paid == true {
+      expect open is not none and not is_void
+      entries.push(Entry { event, paid: open, owed: none })
+    } else {
+      entries.push(Entry { event, paid: none, owed: if is_void { none } else { open } })
     }
+  }
 
-    if event.billing.voided is some(invoice) { count_days(edit billed, invoice, -1) }
-    if event.access is some(change) {
-      expect change.from == watching and change.to != watching
-      watching = change.to
-    }
+  entries
+}
 
-    // A day that stands billed can be watched, and none is billed twice.
-    expect watching is not none or (billed.get(event.date) else 0) == 0
-    if event.billing.issued is not none { expect billed.all((_, times) => 0 <= times <= 1) }
+fn expect_invoices_are_numbered(history: [Event]) {
+  for at, number in history.filter_map(event => event.billing.issued?.number) {
+    expect number == at + 1
   }
 }
 
-// Returns the last day that stands billed, once credits and voids are taken off.
+// The days that stand billed, once credits and voids are taken off. The test fails if a day is
+// billed while it stands billed, or is taken off while it doesn't.
+type BilledDays { days: Set<Date> = Set() }
+
+fn BilledDays.follow(edit self, event: Event) {
+  if event.billing.issued is some(invoice) {
+    if invoice.credit is some(credit) { @take_off(credit.days) }
+    @bill(invoice.charge.days)
+  }
+
+  if event.billing.voided is some(invoice) {
+    @take_off(invoice.charge.days)
+    if invoice.credit is some(credit) { @bill(credit.days) }
+  }
+}
+
+fn BilledDays.bill(edit self, period: Period) {
+  for day in days_in(period) { expect @days.add(day) }
+}
+
+fn BilledDays.take_off(edit self, period: Period) {
+  for day in days_in(period) { expect @days.swap_remove(day) }
+}
+
+fn days_in(period: Period) -> List<Date> {
+  period.from.through(period.until).filter(day => day < period.until)
+}
+
+fn expect_days_billed_once_and_watchable(history: [Event]) {
+  var billed = BilledDays {}, is_watching = false
+  for event in history {
+    billed.follow(event)
+    if event.access is some(change) { is_watching = change.to is not none }
+    expect is_watching or not billed.days.has(event.date)
+  }
+}
+
+// Returns the last day that stands billed.
 pub fn last_day_billed(history: [Event]) -> Date? {
-  var billed = Map<Date, Int>()
-  for event in history {
-    if event.billing.issued is some(invoice) { count_days(edit billed, invoice, 1) }
-    if event.billing.voided is some(invoice) { count_days(edit billed, invoice, -1) }
-  }
-
-  billed.keys().filter(day => billed.get(day) != 0).max()
-}
-
-fn count_days(edit billed: Map<Date, Int>, invoice: Invoice, sign: Int) {
-  count_period(edit billed, invoice.charge.days, sign)
-  if invoice.credit is some(credit) { count_period(edit billed, credit.days, -sign) }
-}
-
-fn count_period(edit billed: Map<Date, Int>, days: Period, change: Int) {
-  for day in days.from.through(days.until) {
-    if day < days.until { billed.get_or_insert(day, 0) += change }
-  }
+  var billed = BilledDays {}
+  for event in history { billed.follow(event) }
+  billed.days.keys().max()
 }
 
 // `standing` is the latest charge that was paid, and `period_cents` is all that the card and the
 // balance have paid for its billing period, less what has gone back to the balance.
-fn expect_credits_are_covered(history: [Event]) {
-  var standing: Line? = none, owed: Invoice? = none, period_cents = i128(0)
-  for event in history {
+fn expect_credits_are_covered(entries: [Entry]) {
+  var standing: Line? = none, period_cents = i128(0)
+  for entry in entries {
+    event = entry.event
     if event.billing.issued is some(invoice) {
-      owed = invoice
       expect money_for(invoice) == invoice.charge.cents - (invoice.credit?.cents else 0)
       if invoice.credit is some(credit) {
         paid = standing else panic("a credit came before any payment")
@@ -76,12 +105,11 @@ fn expect_credits_are_covered(history: [Event]) {
       }
     }
 
-    if owed is some(invoice) and settles(event, invoice) {
+    if entry.paid is some(invoice) {
       // A new period starts with just what's credited to it from the one that it replaces.
       if invoice.credit?.days != invoice.charge.days { period_cents = invoice.credit?.cents else 0 }
       period_cents += money_for(invoice)
       standing = invoice.charge
-      owed = none
     }
   }
 }
@@ -91,22 +119,19 @@ fn money_for(invoice: Invoice) -> i128 {
 }
 
 // Follows the balance by the changes that are listed, and not by what the invoices say of it.
-fn expect_no_cent_is_lost(history: [Event], policy: Policy) {
-  var from_card = i128(0), sold = i128(0), balance = 0, owed: Invoice? = none
-  for event in history {
+fn expect_no_cent_is_lost(entries: [Entry], policy: Policy) {
+  var from_card = i128(0), sold = i128(0), balance = 0
+  for entry in entries {
+    event = entry.event
     if event.billing.issued is some(invoice) {
-      owed = invoice
-
       // The card is never asked for what the balance could have paid.
       expect invoice.total == 0 or invoice.from_balance == balance
       expect invoice.to_balance == 0 or (invoice.from_balance == 0 and invoice.total == 0)
     }
 
     if event.billing.payment is some(payment) and payment.is_paid { from_card += payment.cents }
-    if event.billing.voided is not none { owed = none }
-    if owed is some(invoice) and settles(event, invoice) {
+    if entry.paid is some(invoice) {
       sold += invoice.charge.cents - (invoice.credit?.cents else 0)
-      owed = none
     }
 
     if event.balance is some(change) {
@@ -114,12 +139,8 @@ fn expect_no_cent_is_lost(history: [Event], policy: Policy) {
       balance = change.to
     }
 
-    expect from_card == sold + balance + (owed?.from_balance else 0)
+    expect from_card == sold + balance + (entry.owed?.from_balance else 0)
   }
-}
-
-fn settles(event: Event, invoice: Invoice) -> Bool {
-  invoice.total == 0 or event.billing.payment?.is_paid == true
 }
 
 fn day_count(days: Period) -> Int { time.days_between(days.from, days.until) }
@@ -179,6 +200,15 @@ fn months_after(day: Date, months: Int) -> Date {
   day.plus_months(months) else panic("it's in the calendar")
 }
 
+// Each change of access begins where the last one ended, and changes something.
+fn expect_access_changes_follow_on(history: [Event]) {
+  var watching: Text? = none
+  for change in history.filter_map(event => event.access) {
+    expect change.from == watching and change.to != watching
+    watching = change.to
+  }
+}
+
 // Some days on which a customer may watch.
 data Right { from: Date, days: Int }
 
@@ -192,21 +222,21 @@ fn Rights.cover(self, day: Date) -> Bool {
 }
 
 // Goes through every day, since access that should have ended leaves no event to look at.
-fn expect_access_is_rightful(history: [Event], policy: Policy, today: Date) {
-  first = history.first() else return
-  var rights = Rights {}, owed: Invoice? = none, is_watching = false, done = 0
-  for day in first.date.through(today) {
-    while history.get(done) is some(event) and event.date == day {
+fn expect_access_is_rightful(entries: [Entry], policy: Policy, today: Date) {
+  first = entries.first() else return
+  var rights = Rights {}, is_watching = false, done = 0
+  for day in first.event.date.through(today) {
+    while entries.get(done) is some(entry) and entry.event.date == day {
       done += 1
+      event = entry.event
       if event.cause is :action(_) { expect is_watching == rights.cover(day) }
-      if event.billing.issued is some(invoice) {
-        owed = invoice
+      if event.billing.issued is not none {
         if event.cause is :timer(_) { rights.grace = Right { from: day, days: policy.grace_days } }
       } else if event.cause is :action(:sign_up(plan, _)) {
         rights.earned.push(Right { from: day, days: plan.trial_days })
       }
 
-      if owed is some(invoice) and settles(event, invoice) {
+      if entry.paid is some(invoice) {
         // A credit takes back all that was earned from today on.
         if invoice.credit is not none {
           for edit right in rights.earned {
@@ -217,7 +247,6 @@ fn expect_access_is_rightful(history: [Event], policy: Policy, today: Date) {
         days = invoice.charge.days
         rights.earned.push(Right { from: days.from, days: day_count(days) })
         rights.grace = none
-        owed = none
       }
 
       if event.access is some(change) {
@@ -229,13 +258,13 @@ fn expect_access_is_rightful(history: [Event], policy: Policy, today: Date) {
     expect is_watching == rights.cover(day)
   }
 
-  expect done == history.size
+  expect done == entries.size
 }
 
 // Whether the history bears out the words with which an action was refused. Any new wording has to
 // be added here, with what would make it true.
 pub fn is_true_reason(reason: Str, action: Action, history: [Event], today: Date) -> Bool {
-  var is_watching = false, wants_pause = false, owed: Invoice? = none
+  var is_watching = false, wants_pause = false
   for event in history {
     if event.access is some(change) { is_watching = change.to is not none }
     if event.cause is :action(:pause(_)) { wants_pause = true }
@@ -244,9 +273,6 @@ pub fn is_true_reason(reason: Str, action: Action, history: [Event], today: Date
     }
 
     if event.cause is :timer(:pause_end) { wants_pause = false }
-    if event.billing.issued is some(invoice) { owed = invoice }
-    if event.billing.voided is not none { owed = none }
-    if owed is some(invoice) and settles(event, invoice) { owed = none }
   }
 
   is_paused = wants_pause and not is_watching
@@ -259,7 +285,7 @@ pub fn is_true_reason(reason: Str, action: Action, history: [Event], today: Date
       and last_day_billed(history) is some(last)
       and start <= last
     "the customer has no subscription" => not is_watching and not is_paused
-    "the customer has an unpaid invoice" => owed is not none
+    "the customer has an unpaid invoice" => follow_invoices(history).last()?.owed is not none
     "a trial can't be paused" =>
       action is :pause(_) and is_watching and last_day_billed(history) is none
     "the subscription is already paused" => is_paused
