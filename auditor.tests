@@ -13,6 +13,7 @@ pub fn expect_rules_hold(history: [Event], policy: Policy, today: Date) {
   expect_days_billed_once_and_watchable(history)
   expect_credits_are_covered(entries)
   expect_no_cent_is_lost(entries, policy)
+  expect_start_dates_reach_today(history)
   expect_periods_follow_on(history)
   expect_access_changes_follow_on(history)
   expect_access_is_rightful(entries, policy, today)
@@ -145,55 +146,104 @@ fn expect_no_cent_is_lost(entries: [Entry], policy: Policy) {
 
 fn day_count(days: Period) -> Int { time.days_between(days.from, days.until) }
 
-// Counts every billing date in whole months from the day that billing began, so none can drift.
-fn expect_periods_follow_on(history: [Event]) {
-  var chosen: Plan? = none, billed: Plan? = none, began: Date? = none, months_done = 0, pause = 0
+// A sign-up with a start date is invoiced at once, for a period that includes that day.
+fn expect_start_dates_reach_today(history: [Event]) {
   for event in history {
-    is_void = event.billing.voided is not none
-    match event.cause {
-      :action(:sign_up(plan, _)) => chosen = plan
-      :action(:change_plan(plan)) if not is_void => chosen = plan
-      :action(:pause(months)) => pause = months
-      :action(:cancel | :resume) if not is_void => pause = 0
-      else => {}
-    }
-
-    // An action is billed from its own day, unless it's a sign-up that gives another.
-    var acts_from = event.date
-    if event.cause is :action(:sign_up(_, some(given))) {
-      expect event.billing.issued is some(first_invoice)
-        and first_invoice.charge.days.from <= event.date < first_invoice.charge.days.until
-      acts_from = given
-    }
-
-    invoice = event.billing.issued else continue
-    if event.cause is :action(:sign_up(_, _)) | :timer(:trial_end) {
-      began = acts_from
-      months_done = 0
-      pause = 0
-    }
-
-    first = began else panic("an invoice came before billing began")
-    plan = chosen else panic("an invoice came before any plan was chosen")
-    var start = months_done, length = Int(plan.months)
-    match event.cause {
-      :action(:change_plan(wanted)) if wanted.months == billed?.months => length = 0
-      :action(:change_plan(wanted)) => {
-        length = wanted.months
-        while months_after(first, start) > event.date { start -= 1 }
-      }
-      :action(:resume) => while months_after(first, start + 1) <= event.date { start += 1 }
-      :timer(:pause_end) => start += replace(edit pause, 0)
-      else => {}
-    }
-
-    from = if event.cause is :action(_) { acts_from } else { months_after(first, start) }
-    expect invoice.charge.days == Period { from, until: months_after(first, start + length) }
-    if not is_void {
-      months_done = start + length
-      billed = plan
+    if event.cause is :action(:sign_up(_, some(_))) {
+      expect event.billing.issued is some(invoice)
+        and invoice.charge.days.from <= event.date < invoice.charge.days.until
     }
   }
+}
+
+fn expect_periods_follow_on(history: [Event]) {
+  var schedule = Schedule {}
+  for event in history {
+    schedule.note_request(event)
+    if event.billing.issued is some(invoice) {
+      expect invoice.charge.days == schedule.next_period(event)
+    }
+  }
+}
+
+// Counts every billing date in whole months from the day that billing began, so none can drift.
+type Schedule {
+  began: Date? = none,
+  // The months from then up to the end of the latest invoice that wasn't void at once, and its
+  // plan.
+  months_done: Int = 0,
+  billed: Plan? = none,
+  // The plan and the months of pause that the customer has asked for.
+  chosen: Plan? = none,
+  pause: Int = 0,
+}
+
+fn Schedule.note_request(edit self, event: Event) {
+  is_void = event.billing.voided is not none
+  match event.cause {
+    :action(:sign_up(plan, _)) => @chosen = plan
+    :action(:change_plan(plan)) if not is_void => @chosen = plan
+    :action(:pause(months)) => @pause = months
+    :action(:cancel | :resume) if not is_void => @pause = 0
+    else => {}
+  }
+}
+
+// Returns the days that the event's invoice should charge, and moves past them unless it's void.
+fn Schedule.next_period(edit self, event: Event) -> Period {
+  if event.cause is :action(:sign_up(_, _)) | :timer(:trial_end) {
+    @began = effective_date(event)
+    @months_done = 0
+    @pause = 0
+  }
+
+  (start, end) = @months_of_period(event)
+  if event.cause is :timer(:pause_end) { @pause = 0 }
+  if event.billing.voided is none {
+    @months_done = end
+    @billed = @chosen
+  }
+
+  from = if event.cause is :action(_) { effective_date(event) } else { @billing_date(start) }
+  Period { from, until: @billing_date(end) }
+}
+
+// Returns where the billing period of the event's invoice starts and ends, in months.
+fn Schedule.months_of_period(self, event: Event) -> (Int, Int) {
+  plan = @chosen else panic("an invoice came before any plan was chosen")
+  (start, length) = match event.cause {
+    :action(:change_plan(wanted)) if wanted.months == @billed?.months =>
+      (@months_done - wanted.months, wanted.months)
+    :action(:change_plan(wanted)) => (@count_back_to(event.date), wanted.months)
+    :action(:resume) => (@count_on_to(event.date), plan.months)
+    :timer(:pause_end) => (@months_done + @pause, plan.months)
+    else => (@months_done, plan.months)
+  }
+
+  (start, start + length)
+}
+
+// Each of these finds the latest monthly billing date by `day`. A switch comes before the billed
+// time ends and an early resume comes after it, so each looks only that way.
+fn Schedule.count_back_to(self, day: Date) -> Int {
+  var months = @months_done
+  while @billing_date(months) > day { months -= 1 }
+  months
+}
+
+fn Schedule.count_on_to(self, day: Date) -> Int {
+  var months = @months_done
+  while @billing_date(months + 1) <= day { months += 1 }
+  months
+}
+
+fn Schedule.billing_date(self, months: Int) -> Date {
+  months_after(@began else panic("an invoice came before billing began"), months)
+}
+
+// An action is billed from its own day, unless it's a sign-up that gives another.
+fn effective_date(event: Event) -> Date {
+  if event.cause is :action(:sign_up(_, some(start))) { start } else { event.date }
 }
 
 fn months_after(day: Date, months: Int) -> Date {
