@@ -65,7 +65,7 @@ pub type Account {
     matches_billing(@subscription, @today, day, times_billed(@history, day))
   }
   claim every day: Date {
-    times_billed(@history, day) == 0 or is_paid_or_owed(@subscription, books(@history), day)
+    times_billed(@history, day) == 0 or may_stand_billed(@subscription, books(@history), day)
   }
 
 pub fn Account.new(customer: Int, today: ClockDate, take policy: Frozen<Policy>) -> Account {

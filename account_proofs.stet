@@ -37,8 +37,9 @@ spec fn matches_billing(subscription: Subscription, today: Date, day: Date, time
 }
 
 // No other day stands billed, so a start date may reach back to where the paid time ended.
-spec fn is_paid_or_owed(subscription: Subscription, totals: Books, day: Date) -> Bool {
-  totals.is_paid_for(day) or (subscription is :overdue(overdue) and overdue.term.period.has(day))
+spec fn may_stand_billed(subscription: Subscription, totals: Books, day: Date) -> Bool {
+  totals.is_before_paid_time_ends(day)
+    or (subscription is :overdue(overdue) and overdue.term.period.has(day))
 }
 
 spec fn matches_books(subscription: Subscription, totals: Books) -> Bool {
@@ -112,7 +113,7 @@ spec fn matches_timers(
 
 spec fn matches_access(subscription: Subscription, today: Date, totals: Books) -> Bool {
   totals.watching == subscription.access()
-    and (subscription is :paid(_) or not totals.is_paid_for(today))
+    and (subscription is :paid(_) or not totals.is_before_paid_time_ends(today))
     and if subscription is :trial(trial) {
       totals.trial == some((trial.started, trial.days))
     } else {

@@ -31,7 +31,11 @@ spec fn count_in(days: Period, day: Date) -> Int {
   if days.from <= day < days.until { 1 } else { 0 }
 }
 
-spec fn day_count(days: Period) -> Int { time.epoch_day(days.until) - time.epoch_day(days.from) }
+pub spec fn days_since(first: Date, day: Date) -> Int {
+  time.epoch_day(day) - time.epoch_day(first)
+}
+
+spec fn day_count(days: Period) -> Int { days_since(days.from, days.until) }
 
 // What a history adds up to.
 pub spec data Books {
@@ -170,13 +174,12 @@ pub spec fn has_right_total(before: Books, event: Event) -> Bool {
     and invoice.total == needed - invoice.from_balance
 }
 
-// The event has nothing to do with a balance, so no credit is more than the charge beside it.
+// The event has nothing to do with a balance. With `has_right_total`, this makes its total the
+// charge less the credit, so no credit is more than the charge beside it.
 pub spec fn has_no_balance(event: Event) -> Bool {
   event.balance is none
     and if event.billing.issued is some(invoice) {
-      invoice.from_balance == 0
-        and invoice.to_balance == 0
-        and invoice.total == invoice.charge.cents - credit_on(invoice)
+      invoice.from_balance == 0 and invoice.to_balance == 0
     } else {
       true
     }
@@ -244,23 +247,25 @@ spec fn months_between(from: Date, until: Date) -> Int {
 
 // Whether the customer has a right to watch on `day`.
 pub spec fn Books.is_entitled(self, day: Date, grace_days: Int) -> Bool {
-  @is_paid_for(day) or @is_in_trial(day) or @is_in_grace(day, grace_days)
+  @is_before_paid_time_ends(day) or @is_in_trial(day) or @is_in_grace(day, grace_days)
 }
 
 pub spec fn Books.has_rightful_access(self, day: Date, grace_days: Int) -> Bool {
   (@watching is not none) == @is_entitled(day, grace_days)
 }
 
-pub spec fn Books.is_paid_for(self, day: Date) -> Bool {
+// Whether `day` comes before the latest paid time ends. An earlier day may never have been billed,
+// so ask `times_billed` for that.
+pub spec fn Books.is_before_paid_time_ends(self, day: Date) -> Bool {
   @paid is some(paid) and day < paid.days.until
 }
 
 pub spec fn Books.is_in_trial(self, day: Date) -> Bool {
-  @trial is some((started, days)) and time.epoch_day(day) < time.epoch_day(started) + days
+  @trial is some((started, days)) and days_since(started, day) < days
 }
 
 spec fn Books.is_in_grace(self, day: Date, grace_days: Int) -> Bool {
-  @unpaid is some((_, since)) and time.epoch_day(day) < time.epoch_day(since) + grace_days
+  @unpaid is some((_, since)) and days_since(since, day) < grace_days
 }
 
 // An event takes access away only if no paid time, trial or grace period is left.

@@ -73,16 +73,12 @@ pub spec fn Books.has_timer_due(self, day: Date, policy: Policy) -> Bool {
     or @is_due(:grace_end, day, policy)
 }
 
-pub spec fn days_since(first: Date, day: Date) -> Int {
-  time.epoch_day(day) - time.epoch_day(first)
-}
-
 spec fn Books.allows(self, action: Action, day: Date) -> Bool {
   match action {
     :sign_up(_, none) => @stage() is :unsubscribed
     :sign_up(plan, some(start)) => @stage() is :unsubscribed
       and is_in_first_period(day, start, plan.months)
-      and not @is_paid_for(start)
+      and not @is_before_paid_time_ends(start)
     :change_plan(_) => @stage() is :trial | :paid | :paused
     :pause(_) => @stage() is :paid
     :cancel | :resume => @stage() is not :unsubscribed
