@@ -8,7 +8,7 @@ import ./audit {
   has_no_balance, has_right_cause, has_right_total, is_credit_covered, keeps_billing_day,
   reports_action, times_billed,
 }
-import ./calendar { Cents, ClockDate, is_on_billing_day }
+import ./calendar { Cents, ClockDate, Period, is_on_billing_day }
 import ./card { Card, changed_card }
 import ./events { AccessChange, Action, BalanceChange, Cause, Event, Refusal }
 import ./subscription { Facts, Subscription }
@@ -187,7 +187,10 @@ fn Account.apply(edit self, take cause: Cause) -> Event {
   prove matches_policy(next, left, @policy) by { cases @subscription }
   prove after.has_every_cent() by { cases @subscription }
   prove has_right_total(before, event) by { cases @subscription }
-  prove is_credit_covered(before, event) by { cases @subscription }
+  prove is_credit_covered(before, event) by {
+    if before.paid is some(charge) { share_is_rounded_down(charge.days, charge.cents, @today) }
+    cases @subscription
+  }
 
   if step.next is :paid(paid) { @paid_until = paid.term.period.until }
   @subscription = step.next

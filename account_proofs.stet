@@ -130,3 +130,10 @@ proof fn no_day_is_skipped(today: Date, tomorrow: Date) {
     time.epoch_day_is_monotonic(today, day)
   }
 }
+
+proof fn share_is_rounded_down(days: Period, cents: Int, day: Date) {
+  require cents >= 0
+  claim not days.has(day)
+    or days.share(cents, day) * days_since(days.from, days.until)
+      <= cents * days_since(day, days.until)
+}

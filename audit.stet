@@ -1,7 +1,8 @@
 // The rules that must always hold, stated for proofs. They read only a customer's events, as an
-// auditor would, and know nothing of how a subscription is stored.
+// auditor would, and know nothing of how a subscription is stored. Most judge an event against the
+// Books, which add up the events before it, and are in audit_books.stet.
 
-part audit_causes
+part audit_books, audit_causes
 
 import time { Date }
 import ./calendar { Period, is_on_billing_day }
@@ -36,102 +37,6 @@ pub spec fn days_since(first: Date, day: Date) -> Int {
 }
 
 spec fn day_count(days: Period) -> Int { days_since(days.from, days.until) }
-
-// What a history adds up to.
-pub spec data Books {
-  // The plan that the customer may watch.
-  watching: Text? = none,
-  // The day on which their trial began, and its length.
-  trial: (Date, Int)? = none,
-  // The latest charge that was paid.
-  paid: Line? = none,
-  // The invoice that's neither paid nor void, and the day that it was issued.
-  unpaid: (Invoice, Date)? = none,
-  // What the card and the balance have paid for the latest billing period, less what has gone back
-  // to the balance. A period that replaces another starts with the old one's credit.
-  period_cents: Int = 0,
-  // All that the card has ever paid.
-  card_cents: Int = 0,
-  // The charges less the credits on every paid invoice.
-  sold_cents: Int = 0,
-  // Where the latest listed change left the balance.
-  balance: Int = 0,
-  // The day of the month on which the latest subscription's first period began.
-  billing_day: Int = 0,
-  // The plan that the customer last asked for, unless its invoice was declined.
-  chosen: Plan? = none,
-  // The plan on the latest invoice that wasn't void at once.
-  billed_plan: Plan? = none,
-  // The latest day on which an invoice was issued, or the card was tried.
-  last_attempt: Date? = none,
-  // What they last asked to happen when their time runs out. A pause stays here until it's over.
-  request: Request = :renew,
-}
-
-pub spec type Request = renew | pause(Int) | leave
-
-pub spec fn books(history: [Event]) -> Books {
-  last = history.last() else return Books {}
-  books(history[..history.size - 1]).after(last)
-}
-
-pub spec fn Books.after(self, event: Event) -> Books {
-  var next = self
-  if event.access is some(change) { next.watching = change.to }
-  if event.balance is some(change) { next.balance = change.to }
-
-  if event.billing.issued is some(invoice) {
-    next.unpaid = (invoice, event.date)
-    if invoice.credit is none { next.period_cents = 0 }
-    if event.cause is :action(:sign_up(_, _)) | :timer(:trial_end) {
-      next.billing_day = start_of(event).day
-    }
-  } else if event.cause is :action(:sign_up(plan, _)) {
-    next.trial = (event.date, plan.trial_days)
-  }
-
-  cents = if event.billing.payment is some(payment) and payment.is_paid { payment.cents } else { 0 }
-  next.card_cents += cents
-  if next.unpaid is some((invoice, _)) and cents == invoice.total {
-    if @changes_length(event) { next.period_cents = credit_on(invoice) }
-    next.period_cents += cents + invoice.from_balance - invoice.to_balance
-    next.sold_cents += invoice.charge.cents - credit_on(invoice)
-    next.paid = invoice.charge
-    next.unpaid = none
-  }
-
-  is_void = event.billing.voided is not none
-  if is_void { next.unpaid = none }
-
-  match event.cause {
-    :action(:sign_up(plan, _)) => {
-      next.chosen = plan
-      next.request = :renew
-    }
-    :action(:change_plan(plan)) if not is_void => next.chosen = plan
-    :action(:pause(months)) => next.request = :pause(months)
-    :action(:cancel) => next.request = :leave
-    :action(:resume) if not is_void => next.request = :renew
-    :timer(:pause_end) => next.request = :renew
-    else => {}
-  }
-
-  is_issued = event.billing.issued is not none
-  if is_issued and not is_void { next.billed_plan = next.chosen }
-  if is_issued or event.billing.payment is not none { next.last_attempt = event.date }
-  next
-}
-
-// The start date that a sign-up gives, or else the event's own date.
-spec fn start_of(event: Event) -> Date {
-  if event.cause is :action(:sign_up(_, some(start))) { start } else { event.date }
-}
-
-spec fn credit_on(invoice: Invoice) -> Int { invoice.credit?.cents else 0 }
-
-spec fn Books.changes_length(self, event: Event) -> Bool {
-  event.cause is :action(:change_plan(plan)) and @billed_plan?.months != plan.months
-}
 
 // Nobody is billed for today or a later day while they can't watch, or are on trial. Anyone else is
 // billed for today, unless an earlier invoice is still unpaid.
