@@ -91,9 +91,11 @@ proof fn rounds_down_twice(price: Int, whole: Int, part: Int, left: Int) {
 
   paid = price * part / whole
   credit = paid * left / part
+
+  // What was paid is rounded down.
   prove paid * whole <= price * part
 
-  // The credit is rounded down, just as what was paid is.
+  // So is the credit.
   prove credit * part <= paid * left
 
   // Multiplying those two cancels `paid` and `part`.
