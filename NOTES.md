@@ -33,8 +33,6 @@
 **Days**
 - Days are whole, with no time zones. On each day, every customer's timers run, then any scripted
   actions, and then every customer's habits.
-- The calendar ends in 9999, so a period or a pause is at most 1,200 months, and the clock stops at
-  the end of 9899.
 
 **Trials and sign-ups**
 - Billing begins when a trial ends, so that's the billing day. A 14-day trial from January 17 bills on

@@ -1,81 +1,94 @@
 # testclock
 
-Ages a made-up population of subscribers through trials, plan changes, failed cards and
-cancellations. A Go test supplies plans, habits and a seed, and gets back the invoices, payments and
-changes in viewing access and balance that a real billing system should match, each with the event
-that caused it. The library is written in Stet, and Go calls it through cgo.
+This library helps you test a subscription service's billing code, whose mistakes can take a year of
+calendar time to show. It ages a made-up population of subscribers through trials, plan changes, failed
+cards and cancellations. Your Go test supplies plans, habits and a seed. It gets back the invoices,
+payments and changes in viewing access and balance that your billing code should match, each with the
+event that caused it. The library is written in Stet, and Go calls it through cgo.
 
-## Build it and try it
-You need Go 1.25 and a C compiler.
+## Build it
+You need Stet, Go 1.25 and a C compiler. Run this in the project's folder:
 
     stet release testclock.stet --lib c -o go/lib
-    cd go
-    go test ./...
-    go run ./example                          # checks a small billing system for two years
-    go run ./example -bug forgets-leap-day    # finds a mistake that hides for a year
-    go run ./example -switch-at-once          # checks it with plans that switch at once
-    go run ./example -bug void-keeps-balance  # finds a mistake in a balance, with that setting on
 
-To use it from your own module, run this there, with the path to this project's go/ folder:
+The first release takes minutes (3.5 on one machine), because it proves the rules and runs the tests.
+Later ones reuse that work.
 
+## A first program
+Make a module in a new folder, with the path to this project's go/ folder in place of `PATH/go`:
+
+    go mod init first
     go mod edit -require testclock@v0.0.0 -replace testclock=PATH/go
+
+Save this there as main.go. It follows one customer, whose card soon expires, for a year.
+
+```go
+package main
+
+import (
+	"fmt"
+	"log"
+	"time"
+
+	"testclock"
+)
+
+func main() {
+	start := time.Date(2027, time.January, 31, 0, 0, 0, 0, time.UTC)
+	clock, err := testclock.New(testclock.Config{Start: start, Seed: 1, GraceDays: 7, RetryDays: []int{3, 7}})
+	if err != nil {
+		log.Fatal(err)
+	}
+	defer clock.Close()
+
+	// SignUp is an average wait in days, and 1 means at once. The card lasts to the end of next month.
+	basic := testclock.Plan{Name: "basic", Cents: 799, Months: 1}
+	habits := testclock.Habits{Plans: []testclock.Plan{basic}, SignUp: 1, CardLifeMonths: 1}
+	if _, err := clock.AddCustomers(1, habits); err != nil {
+		log.Fatal(err)
+	}
+
+	report, err := clock.AdvanceTo(start.AddDate(1, 0, 0))
+	if err != nil {
+		log.Fatal(err)
+	}
+	for _, invoice := range report.Invoices {
+		fmt.Println(invoice.Cause.Date.Format(time.DateOnly), invoice.Cause.Kind, invoice.Total)
+	}
+	for _, change := range report.AccessChanges {
+		fmt.Printf("%s %s %q\n", change.Cause.Date.Format(time.DateOnly), change.Cause.Kind, change.To)
+	}
+}
+```
+
+Then `go run .` prints three invoices and two changes of access. The card is declined on March 31, and
+access ends when the week of grace does.
+
+```text
+2027-01-31 sign_up 799
+2027-02-28 period_end 799
+2027-03-31 period_end 799
+2027-01-31 sign_up "basic"
+2027-04-07 grace_end ""
+```
+
+[go/types.go](go/types.go) describes every habit and result. To script one case in place of habits, use
+`AddCustomer` and `Act`.
 
 If your module vendors its dependencies, run `go mod vendor` once it imports `testclock`, and again
 whenever you rebuild the library. The vendored copy has all that a build needs.
 
-## Use it
-```go
-start := time.Date(2027, time.January, 31, 0, 0, 0, 0, time.UTC)
-clock, err := testclock.New(testclock.Config{Start: start, Seed: 1, GraceDays: 7, RetryDays: []int{3, 7}})
-if err != nil {
-	log.Fatal(err)
-}
-defer clock.Close()
+## Test your billing code
+Do as [go/example/compare.go](go/example/compare.go) does: advance a day, pass the customers' actions on
+to your code, run its nightly job, and compare. Its `replay` passes on no start date, so if you script
+sign-ups that have one, pass the event's `StartDate` on too.
 
-// Each number is an average wait in days, so this customer signs up at once.
-basic := testclock.Plan{Name: "basic", Cents: 799, Months: 1}
-habits := testclock.Habits{Plans: []testclock.Plan{basic}, SignUp: 1, CardLifeMonths: 1}
-if _, err := clock.AddCustomers(1, habits); err != nil {
-	log.Fatal(err)
-}
+That example checks a small billing system, and can plant a mistake in it. Run these in go/:
 
-report, err := clock.AdvanceTo(start.AddDate(1, 0, 0))
-if err != nil {
-	log.Fatal(err)
-}
-for _, invoice := range report.Invoices {
-	fmt.Println(invoice.Cause.Date.Format(time.DateOnly), invoice.Cause.Kind, invoice.Total)
-}
-for _, change := range report.AccessChanges {
-	fmt.Printf("%s %s %q\n", change.Cause.Date.Format(time.DateOnly), change.Cause.Kind, change.To)
-}
-// Output:
-// 2027-01-31 sign_up 799
-// 2027-02-28 period_end 799
-// 2027-03-31 period_end 799
-// 2027-01-31 sign_up "basic"
-// 2027-04-07 grace_end ""
-```
-
-[go/types.go](go/types.go) describes every habit and result. To test your billing code, do as
-[go/example/compare.go](go/example/compare.go) does: advance a day, pass the customers' actions on to
-your code, run its nightly job, and compare. To script one case, use `AddCustomer` and `Act`.
-
-Only a sign-up may give a `StartDate`, only a sign-up or a change of plan may give any part of a
-`Plan`, and only a pause may give `Months`. Any other action that gives one is invalid (`ErrInvalid`)
-and changes nothing, and the message names the detail. That comes before any refusal.
-
-A clock needs a `Start`, and `New` gives `ErrInvalid` without one. The first instant of the year 1 is
-Go's zero `time.Time` and means "none", so it can be neither a clock's start nor a start date. Any other
-time on that date is invalid as a start date too, since its event would give it back as none.
-
-Downgrades by habit come more slowly than `Downgrade` says while a change of plan is waiting, because a
-pick of the waiting plan comes to nothing. With two plans to choose from they take twice as long, and
-with one they stop until the change takes effect. `go doc testclock.Habits` gives the exact rate, and
-the rest of the fine print on habits.
-
-A year of 100,000 very restless customers (4 million events) takes about 13 seconds, and 3 GB as one
-report. Smaller steps give the same history in far less memory.
+    go run ./example                          # checks it for two years
+    go run ./example -bug forgets-leap-day    # finds a mistake that hides for a year
+    go run ./example -switch-at-once          # checks it with plans that switch at once
+    go run ./example -bug void-keeps-balance  # finds a mistake in a balance, with that setting on
 
 ## The billing rules
 These are the rules unless `Config.SwitchAtOnce` is set. The next section says what that changes.
@@ -138,6 +151,23 @@ report, err := clock.Act(customer, testclock.Action{Kind: testclock.SignUp, Plan
 
 [NOTES.md](NOTES.md) has the finer points of all these rules.
 
+## Limits
+- **An action gives only the details that it uses.** Only a sign-up may give a `StartDate`, only a
+  sign-up or a change of plan may give any part of a `Plan`, and only a pause may give `Months`. Any
+  other action that gives one is invalid (`ErrInvalid`) and changes nothing, and the message names the
+  detail. That comes before any refusal.
+- **The calendar ends in 9999,** so a period or a pause is at most 1,200 months, and the clock stops at
+  the end of 9899.
+- **Go's zero `time.Time` means "none",** so that instant, the first of the year 1, can be neither a
+  clock's start nor a start date. A clock needs a `Start`, and `New` gives `ErrInvalid` without one. Any
+  other time on that date is invalid as a start date too, since its event would give it back as none.
+- **Downgrades by habit are slower than `Downgrade` says while a change of plan is waiting,** because a
+  pick of the waiting plan comes to nothing. With two plans to choose from they take twice as long, and
+  with one they stop until the change takes effect. `go doc testclock.Habits` gives the exact rate, and
+  the rest of the fine print on habits.
+- **A large report takes a lot of memory.** A year of 100,000 very restless customers (4 million events)
+  takes about 13 seconds, and 3 GB as one report. Smaller steps give the same history in far less memory.
+
 ## What's proved, and what's tested
 These rules are proved of each customer's events, for any plans, grace period, habits, seed and
 actions, with `SwitchAtOnce` on or off. The clock is proved to return all of those events, once each
@@ -191,24 +221,29 @@ and in order. The claims are in account.stet and testclock.stet, in the terms of
 
 The proofs say what a call returns, and not that it can't panic, which would close the clock
 (`ErrClosed`). They stop where the events are copied to Go. Arguments' ranges are checked on each call.
+
 The rest is only tested:
-- **Billing:** whether a card pays, and invoice numbers. These, and the amounts for a change of plan or
-  an early resume, have examples and are compared with the example's billing system over thousands of
+- **Billing.** Examples test whether a card pays, invoice numbers, and the amounts for a change of plan
+  or an early resume. Those are also compared with the example's billing system over thousands of
   customer years, with `SwitchAtOnce` on and off.
-- **By examples alone:** which other changes to a card are accepted, that an action that would change
-  nothing is refused, and that the largest price fits in a balance.
-- **Refusals:** which reason is given, and that its words are true of the customer.
-- **Start dates:** that a returning customer is refused for billed time only if a day would really be
-  billed twice. The example's billing system has no start dates.
-- **Seeds and habits:** that customers do only what a script or their habits call for, that a seed
-  gives the same history however the clock is stepped, that customers differ and don't affect one
-  another, and how waits, plans, pauses and card lives are spread. The choices that a few seeds give
+- **Cards and edge cases.** Examples alone test which other changes to a card are accepted, that an
+  action that would change nothing is refused, and that the largest price fits in a balance.
+- **Refusals.** Tests check which reason is given, and that its words are true of the customer.
+- **Start dates.** Tests check that a returning customer is refused for billed time only if a day would
+  really be billed twice. The example's billing system has no start dates.
+- **Seeds and habits.** Tests check that customers do only what a script or their habits call for, that
+  a seed gives the same history however the clock is stepped, that customers differ and don't affect
+  one another, and how waits, plans, pauses and card lives are spread. The choices that a few seeds give
   are pinned, in Stet and in Go, and so is what two of them are billed with `SwitchAtOnce` off.
-- **The Go package:** that it passes arguments and events on unchanged, that an accepted action's event
-  gives back every detail, that goroutines can share a clock, and that a vendored copy builds.
+- **The Go package.** Tests check that it passes arguments and events on unchanged, that an accepted
+  action's event gives back every detail, that goroutines can share a clock, and that the first program
+  above runs as shown, even from a vendored copy.
 
 auditor.tests also checks days billed, credits, balances, billing dates and access on generated
 histories, in its own terms, in case a claim is wrong.
+
+`stet prove --thorough` checks the proofs, and `stet test --thorough --scripts` runs all the tests,
+including Go's.
 
 ## Where things are
 | File | What it has |
@@ -217,10 +252,14 @@ histories, in its own terms, in case a claim is wrong.
 | customer.stet, habits.stet | What customers choose to do |
 | account.stet, subscription.stet, card.stet | The billing rules |
 | terms.stet, events.stet, calendar.stet | Plans, results, dates and proration |
-| audit.stet, audit_causes.stet | The proved rules' terms |
-| account_proofs.stet, testclock_proofs.stet | The facts that carry their proofs |
+| audit.stet, audit_books.stet, audit_causes.stet | The proved rules' terms |
+| account_proofs.stet, testclock_proofs.stet, proofs/ | The facts that carry their proofs, and saved searches |
+| account.tests, switching.tests, start_date.tests | Cases for the billing rules, switching at once and start dates |
+| testclock.tests, calendar.tests | Cases for the clock's calls, and for dates and proration |
+| habits.tests, seeds.tests | What habits lead to, and what a seed gives |
+| generated.tests | Histories from habits and from generated scripts |
 | auditor.tests | A second check of the rules, for tests |
-| story.tests | A clock with one customer, for scripted cases |
-| switching.tests, start_date.tests | Cases for switching at once, and for start dates |
-| go/ | The Go package, and in example/ a small caller |
-| test/hosts.sh | Builds the library and runs the Go tests |
+| helpers.tests, story.tests, population.tests | The tests' plans, and their clocks with one customer or many |
+| go/ | The Go package and its tests, whose plans are in helpers_test.go |
+| go/example/ | A small caller, and the billing system that it checks |
+| test/hosts.sh | The script that builds the library and runs the Go tests |

@@ -1,43 +1,46 @@
-package testclock_test
+package testclock
 
 import (
-	"fmt"
-	"log"
-	"time"
-
-	"testclock"
+	"os"
+	"os/exec"
+	"path/filepath"
+	"strings"
+	"testing"
 )
 
-// This is the example in README.md.
-func Example() {
-	start := time.Date(2027, time.January, 31, 0, 0, 0, 0, time.UTC)
-	clock, err := testclock.New(testclock.Config{Start: start, Seed: 1, GraceDays: 7, RetryDays: []int{3, 7}})
-	if err != nil {
-		log.Fatal(err)
-	}
-	defer clock.Close()
+func TestTheFirstProgramRunsAsShown(t *testing.T) {
+	module := readmeModule(t, must(os.Getwd()))
+	expect(t, runGo(t, module, "run", "."), readmeBlock(t, "text"))
+}
 
-	// Each number is an average wait in days, so this customer signs up at once.
-	basic := testclock.Plan{Name: "basic", Cents: 799, Months: 1}
-	habits := testclock.Habits{Plans: []testclock.Plan{basic}, SignUp: 1, CardLifeMonths: 1}
-	if _, err := clock.AddCustomers(1, habits); err != nil {
-		log.Fatal(err)
-	}
+// readmeModule sets README.md's first program up as it says, to use the package in the folder source.
+// It returns the module's folder.
+func readmeModule(t *testing.T, source string) string {
+	module := t.TempDir()
+	runGo(t, module, "mod", "init", "first")
+	runGo(t, module, "mod", "edit", "-require", "testclock@v0.0.0", "-replace", "testclock="+source)
+	expect(t, os.WriteFile(filepath.Join(module, "main.go"), []byte(readmeBlock(t, "go")), 0o666), nil)
+	return module
+}
 
-	report, err := clock.AdvanceTo(start.AddDate(1, 0, 0))
+// readmeBlock returns README.md's first fenced block in a language.
+func readmeBlock(t *testing.T, language string) string {
+	_, rest, found := strings.Cut(string(must(os.ReadFile("../README.md"))), "```"+language+"\n")
+	if !found {
+		t.Fatalf("README.md has no %s block", language)
+	}
+	block, _, _ := strings.Cut(rest, "```")
+	return block
+}
+
+func runGo(t *testing.T, module string, args ...string) string {
+	t.Helper()
+	command := exec.Command("go", args...)
+	command.Dir = module
+	command.Env = append(os.Environ(), "GOFLAGS=", "GOWORK=off")
+	output, err := command.CombinedOutput()
 	if err != nil {
-		log.Fatal(err)
+		t.Fatalf("go %s: %v\n%s", strings.Join(args, " "), err, output)
 	}
-	for _, invoice := range report.Invoices {
-		fmt.Println(invoice.Cause.Date.Format(time.DateOnly), invoice.Cause.Kind, invoice.Total)
-	}
-	for _, change := range report.AccessChanges {
-		fmt.Printf("%s %s %q\n", change.Cause.Date.Format(time.DateOnly), change.Cause.Kind, change.To)
-	}
-	// Output:
-	// 2027-01-31 sign_up 799
-	// 2027-02-28 period_end 799
-	// 2027-03-31 period_end 799
-	// 2027-01-31 sign_up "basic"
-	// 2027-04-07 grace_end ""
+	return string(output)
 }
