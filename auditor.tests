@@ -276,6 +276,8 @@ fn expect_access_is_rightful(entries: [Entry], policy: Policy, today: Date) {
   first = entries.first() else return
   var rights = Rights {}, is_watching = false, done = 0
   for day in first.event.date.through(today) {
+    // Forgetting the rights that have run out keeps a long history quick to check.
+    rights.earned.retain(right => time.days_between(right.from, day) < right.days)
     while entries.get(done) is some(entry) and entry.event.date == day {
       done += 1
       event = entry.event
